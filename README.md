@@ -1,0 +1,3 @@
+# Retry Storm Sandbox
+
+A library for Go that simulates requests passing through services with queues, timeouts and retries.

@@ -1,0 +1,1 @@
+// Simulates requests that pass through services with queues, timeouts and retries.
