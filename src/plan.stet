@@ -1,0 +1,67 @@
+// A scenario that has been checked, with numbers in place of names.
+
+import graph
+import ./scenario { CallPolicy, Scenario }
+
+pub type Problem = repeated_name(Text) | unknown_service(Text) | cycle(List<Text>)
+
+pub Problem is Shown {
+  fn text(self) -> Text {
+    match self {
+      :repeated_name(name) => "the name \"{name}\" is used twice"
+      :unknown_service(name) => "there's no service named \"{name}\""
+      :cycle(names) => "these services call each other in a cycle: {names.join(", ")}"
+    }
+  }
+}
+
+// An edge of the graph. Its ends are nodes: the services in order, and then the clients.
+pub data Link { sender: Size, target: Size, policy: CallPolicy }
+
+pub type LinkId = index of Plan.links
+
+pub type Plan {
+  pub readonly scenario: Scenario,
+  pub readonly links: List<Link>,
+  // These have an item for each node.
+  pub readonly names: List<Text>,
+  pub readonly links_from: List<List<LinkId>>,
+}
+
+pub fn Plan.new(take scenario: Scenario) -> Plan fails Problem {
+  names: List<Text> =
+    scenario.services.map(service => service.name) + scenario.clients.map(client => client.name)
+  var nodes = Map<Text, Size>()
+  for node, name in names {
+    if nodes.has(name) { fail :repeated_name(name) }
+    nodes[name] = node
+  }
+
+  policies = scenario.services.map(service => service.calls)
+    + scenario.clients.map(client => List.filled(1, client.call))
+  var plan = Plan { scenario, links: [], names, links_from: List.filled(names.size, []) }
+  for sender, outgoing in policies {
+    for policy in outgoing {
+      target = find_service(plan.scenario, nodes, policy.service)
+      plan.links.push(Link { sender, target, policy })
+      plan.links_from[sender].push(LinkId.at(plan.links, plan.links.size - 1))
+    }
+  }
+
+  plan.refuse_cycles()
+  plan
+}
+
+// Every job makes all of its calls, so a request that entered a cycle would never leave it.
+fn Plan.refuse_cycles(self) fails Problem {
+  calls = graph.Graph.of_lists(@links_from.map(ids => ids.map(id => Int(@links[id].target))))
+  _ = calls.reverse_toposort() catch cycle { fail :cycle(cycle.nodes.map(node => @names[node])) }
+}
+
+// The node of the client at this position in the scenario.
+pub fn Plan.client_node(self, client: Int) -> Int { @scenario.services.size + client }
+
+fn find_service(scenario: Scenario, nodes: Map<Text, Size>, name: Str) -> Size fails Problem {
+  if nodes.get(name) is some(node) and node < scenario.services.size { return node }
+  fail :unknown_service(name)
+}

@@ -1,0 +1,37 @@
+import ./scenario { Client, Name, Service }
+
+fn service(name: Name, calls: List<Name>) -> Service {
+  Service {
+    name,
+    workers: 1,
+    calls: calls.map(each => CallPolicy { service: each, timeout_ms: 9 }),
+  }
+}
+
+fn plan_of(services: List<Service>) -> Plan {
+  call = CallPolicy { service: "api", timeout_ms: 9 }
+  Plan(Scenario { services, clients: [Client { name: "users", per_second: 1, until_ms: 1, call }] })
+}
+
+test "two ways to reach one service aren't a cycle" {
+  plan = plan_of([service("api", ["auth", "db"]), service("auth", ["db"]), service("db", [])])
+  expect plan.links.map(link => (link.sender, link.target)) == [(0, 1), (0, 2), (1, 2), (3, 0)]
+  expect plan.names[plan.client_node(0)] == "users"
+}
+
+test "a cycle is refused, and named" {
+  expect plan_of([service("api", ["api"])]) fails :cycle(["api"])
+  expect plan_of([service("api", ["a"]), service("a", ["b"]), service("b", ["a"])]) fails :cycle([
+    "a", "b",
+  ])
+}
+
+test "only a service can be called" {
+  expect plan_of([]) fails :unknown_service("api")
+  expect plan_of([service("api", ["users"])]) fails :unknown_service("users")
+}
+
+test "services and clients need names of their own" {
+  expect plan_of([service("api", []), service("api", [])]) fails :repeated_name("api")
+  expect plan_of([service("api", []), service("users", [])]) fails :repeated_name("users")
+}

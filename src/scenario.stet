@@ -1,0 +1,62 @@
+// What the backend supplies, as it's written in JSON. plan.stet checks how the parts fit together.
+
+import json { Json }
+import ./budget { Allowance, Count, max_number }
+import ./call { AttemptLimit }
+
+pub type Name = Text where not it.is_empty(), "can't be empty"
+pub type Positive = Int where 1 <= it <= max_number
+
+pub data Scenario is Json { services: List<Service> = [], clients: List<Client> = [] }
+
+// A job holds a worker while it does its own work, and then while it makes its calls.
+pub data Service {
+  name: Name,
+  workers: Positive,
+  // How many attempts may wait for a worker. With none, any number may.
+  queue_limit: Count? = none,
+  work_ms: Count = 0,
+  calls: List<CallPolicy> = [],
+  retry_budget: Allowance? = none,
+}
+
+// A source of original requests. It keeps to its rate however earlier requests fare.
+pub data Client {
+  name: Name,
+  per_second: Count,
+  from_ms: Count = 0,
+  until_ms: Count,
+  call: CallPolicy,
+  retry_budget: Allowance? = none,
+} where from_ms <= until_ms, "until_ms can't be before from_ms"
+
+pub data CallPolicy {
+  service: Name,
+  // For each attempt, including its time in the queue.
+  timeout_ms: Positive,
+  // This counts the first attempt, so 1 means no retries.
+  max_attempts: AttemptLimit = 1,
+  // The wait before the first retry. It doubles for each later one, up to max_backoff_ms, and stays
+  // the same if that's none.
+  backoff_ms: Count = 0,
+  max_backoff_ms: Count? = none,
+} where backoff_ms <= (max_backoff_ms else backoff_ms), "max_backoff_ms can't be below backoff_ms"
+
+// How many requests a client makes. Request i is due at from_ms + i * 1000 / per_second.
+pub fn Client.request_count(self) -> Int { ((@until_ms - @from_ms) * @per_second).ceil_div(1000) }
+
+// The wait before a retry, after `failures` attempts have failed or timed out.
+pub fn CallPolicy.backoff(self, failures: Int) -> Int {
+  claim @backoff_ms <= result <= (@max_backoff_ms else @backoff_ms)
+
+  longest = @max_backoff_ms else @backoff_ms
+  var wait: Int = @backoff_ms
+  for _ in 1..failures {
+    invariant @backoff_ms <= wait <= longest
+
+    if wait == 0 or wait == longest { break }
+    wait = min(2 * wait, longest)
+  }
+
+  wait
+}
