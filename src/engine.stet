@@ -1,0 +1,191 @@
+// Advances every request and its child calls, one event at a time, until no work is left.
+
+import ./budget { Budget }
+import ./call { Call, Step }
+import ./history { Attempt, AttemptId, CallId, CallRecord, History }
+import ./plan { Link, LinkId, Plan }
+import ./pool { Pool }
+import ./scenario { Positive }
+
+pub data TooManyAttempts { limit: Int }
+
+pub TooManyAttempts is Shown {
+  fn text(self) -> Text {
+    "the scenario needs more than max_attempts, which is {@limit}"
+  }
+}
+
+// Replies are events, and not direct calls, so that a deep graph needs no deep stack.
+type Action = time_out(AttemptId) | reply(AttemptId) | end_work(AttemptId) | send(CallId)
+
+data Event { at_ms: Int, action: Action }
+
+// The order of actions within a millisecond. Sending comes last, so that a worker that's freed can
+// take an attempt that arrives at the same time.
+fn Action.rank(self) -> (Int, Int) {
+  match self {
+    :time_out(id) => (0, Int(id))
+    :reply(id) => (1, Int(id))
+    :end_work(id) => (2, Int(id))
+    :send(id) => (3, Int(id))
+  }
+}
+
+fn is_sooner(a: Event, b: Event) -> Bool {
+  if a.at_ms != b.at_ms { a.at_ms < b.at_ms } else { a.action.rank() < b.action.rank() }
+}
+
+type Engine {
+  plan: read Plan,
+  max_attempts: Positive,
+  history: History,
+  pools: List<Pool<AttemptId>>,
+  events: Heap<Event> = Heap(),
+  now: Int = 0,
+}
+
+pub fn run(plan: Plan, max_attempts: Positive) -> History fails TooManyAttempts {
+  services = plan.scenario.services
+  budgets = services.map(service => Budget(service.retry_budget))
+    + plan.scenario.clients.map(client => Budget(client.retry_budget))
+  var engine = Engine {
+    plan,
+    max_attempts,
+    history: History { budgets },
+    pools: services.map(service => Pool<AttemptId>.new(service.workers, service.queue_limit)),
+  }
+
+  engine.open_requests()
+  while engine.events.pop(is_sooner) is some(event) {
+    engine.now = event.at_ms
+    engine.perform(event.action)
+  }
+
+  take engine.history
+}
+
+fn Engine.perform(edit self, action: Action) {
+  match action {
+    :time_out(id) => @time_out(id)
+    :reply(id) => @deliver_reply(id)
+    :end_work(id) => @end_work(id)
+    :send(id) => @send(id)
+  }
+}
+
+fn Engine.schedule(edit self, at_ms: Int, action: Action) {
+  @events.push(Event { at_ms, action }, is_sooner)
+}
+
+fn Engine.link_of(self, id: CallId) -> read Link { @plan.links[@history.calls[id].link] }
+
+// The sender's side.
+
+fn Engine.open_requests(edit self) {
+  for index, client in @plan.scenario.clients {
+    link = @plan.links_from[@plan.client_node(index)][0]
+    for request in 0..client.request_count() {
+      @open_call(link, none, client.from_ms + request * 1000 / client.per_second)
+    }
+  }
+}
+
+fn Engine.open_call(edit self, link: LinkId, parent: AttemptId?, opened_ms: Int) {
+  // Each call will make at least one attempt, so this only refuses sooner what `send` would.
+  if @history.calls.size >= @max_attempts { fail TooManyAttempts { limit: @max_attempts } }
+
+  call = Call(@plan.links[link].policy.max_attempts)
+  @history.calls.push(CallRecord { call, link, parent, opened_ms })
+  @schedule(opened_ms, :send(CallId.at(@history.calls, @history.calls.size - 1)))
+}
+
+fn Engine.send(edit self, id: CallId) {
+  if @history.attempts.size >= @max_attempts { fail TooManyAttempts { limit: @max_attempts } }
+
+  link = @plan.links[@history.calls[id].link]
+  deadline = @now + link.policy.timeout_ms
+  @history.calls[id].call.send(deadline, edit @history.budgets[link.sender])
+  @history.attempts.push(Attempt {
+    call: id,
+    number: @history.calls[id].call.sent,
+    sent_ms: @now,
+    started_ms: @now,
+    worked_ms: @now,
+    replied_ms: @now,
+  })
+
+  attempt = AttemptId.at(@history.attempts, @history.attempts.size - 1)
+  @schedule(deadline, :time_out(attempt))
+  @admit(attempt, link.target)
+}
+
+// The service isn't told, so the attempt's job keeps its worker or its place in the queue.
+fn Engine.time_out(edit self, id: AttemptId) {
+  attempt = @history.attempts[id]
+  sender = @link_of(attempt.call).sender
+  step = @history.calls[attempt.call].call.time_out(attempt.number, edit @history.budgets[sender])
+  @follow(attempt.call, step)
+}
+
+fn Engine.deliver_reply(edit self, id: AttemptId) {
+  attempt = @history.attempts[id]
+  sender = @link_of(attempt.call).sender
+  edit call = @history.calls[attempt.call].call
+  step = call.receive_reply(attempt.number, attempt.is_ok, @now, edit @history.budgets[sender])
+  @history.attempts[id].was_in_time = step != :ignore
+  @follow(attempt.call, step)
+}
+
+fn Engine.follow(edit self, id: CallId, step: Step) {
+  record = @history.calls[id]
+  match step {
+    :ignore => {}
+    :retry => @schedule(@now + @link_of(id).policy.backoff(record.call.sent), :send(id))
+    :end(outcome) => if record.parent is some(parent) { @end_child(parent, outcome is :success) }
+  }
+}
+
+// The service's side.
+
+fn Engine.service_of(self, id: AttemptId) -> Size { @link_of(@history.attempts[id].call).target }
+
+fn Engine.admit(edit self, id: AttemptId, service: Size) {
+  match @pools[service].admit(id) {
+    :started => @start_job(id, service)
+    :queued => {}
+    :rejected => {
+      @history.attempts[id].is_rejected = true
+      @history.attempts[id].is_ok = false
+      @schedule(@now, :reply(id))
+    }
+  }
+}
+
+fn Engine.start_job(edit self, id: AttemptId, service: Size) {
+  @history.attempts[id].started_ms = @now
+  @schedule(@now + @plan.scenario.services[service].work_ms, :end_work(id))
+}
+
+fn Engine.end_work(edit self, id: AttemptId) {
+  @history.attempts[id].worked_ms = @now
+  @advance_job(id)
+}
+
+fn Engine.end_child(edit self, id: AttemptId, is_ok: Bool) {
+  if not is_ok { @history.attempts[id].is_ok = false }
+  @advance_job(id)
+}
+
+// Makes a job's next call, or ends the job if it has failed or has none left.
+fn Engine.advance_job(edit self, id: AttemptId) {
+  service = @service_of(id)
+  job = @history.attempts[id]
+  if job.is_ok and @plan.links_from[service].get(job.calls_made) is some(link) {
+    @history.attempts[id].calls_made += 1
+    return @open_call(link, id, @now)
+  }
+
+  @history.attempts[id].replied_ms = @now
+  @schedule(@now, :reply(id))
+  if @pools[service].release() is some(next) { @start_job(next, service) }
+}

@@ -1,0 +1,74 @@
+import ./budget { Allowance }
+import ./call { State }
+import ./samples { to, users }
+import ./scenario { CallPolicy, Client, Scenario, Service }
+
+fn history_of(services: List<Service>, client: Client) -> History {
+  run(Plan(Scenario { services, clients: [client] }), 1000)
+}
+
+fn History.outcomes(self) -> List<State> {
+  @calls.filter(record => record.parent is none).map(record => record.call.state)
+}
+
+// When each attempt was sent, got a worker and replied.
+fn History.times(self) -> List<(Int, Int, Int)> {
+  @attempts.map(attempt => (attempt.sent_ms, attempt.started_ms, attempt.replied_ms))
+}
+
+test "time in the queue counts toward a timeout, and abandoned jobs still run" {
+  history = history_of([Service { name: "db", workers: 1, work_ms: 30 }], users(3, to("db", 50)))
+  expect history.times() == [(0, 0, 30), (10, 30, 60), (20, 60, 90)]
+  expect history.outcomes() == [:ended(:success), :ended(:timeout), :ended(:timeout)]
+}
+
+test "a full queue fails at once, but a worker that's just been freed is used" {
+  db = Service { name: "db", workers: 1, queue_limit: 0, work_ms: 20 }
+  history = history_of([db], users(3, to("db", 50)))
+  expect history.times() == [(0, 0, 20), (10, 10, 10), (20, 20, 40)]
+  expect history.outcomes() == [:ended(:success), :ended(:failure), :ended(:success)]
+}
+
+test "a late reply doesn't answer the retry that's waiting" {
+  history = history_of([Service { name: "db", workers: 9, work_ms: 30 }], users(1, to("db", 20, 2)))
+  expect history.times() == [(0, 0, 30), (20, 20, 50)]
+  expect history.outcomes() == [:ended(:timeout)]
+}
+
+test "retries back off, and stop when the budget is spent" {
+  call = CallPolicy { ..to("db", 5, 9), backoff_ms: 10, max_backoff_ms: 25 }
+  client = Client { ..users(1, call), retry_budget: Allowance { percent: 0, burst: 3 } }
+  history = history_of([Service { name: "db", workers: 9, work_ms: 30 }], client)
+  expect history.attempts.map(attempt => attempt.sent_ms) == [0, 15, 40, 70]
+}
+
+test "a job holds its worker through its calls, which it makes in turn" {
+  api = Service { name: "api", workers: 1, work_ms: 1, calls: [to("db", 50), to("db", 50)] }
+  db = Service { name: "db", workers: 9, work_ms: 10 }
+  history = history_of([api, db], users(2, to("api", 99)))
+  expect history.times()
+    == [(0, 0, 21), (1, 1, 11), (10, 21, 42), (11, 11, 21), (22, 22, 32), (32, 32, 42)]
+}
+
+test "a child's timeout fails its job, which skips its other calls" {
+  api = Service { name: "api", workers: 1, calls: [to("db", 5), to("db", 50)] }
+  db = Service { name: "db", workers: 9, work_ms: 10 }
+  history = history_of([api, db], users(1, to("api", 99)))
+  expect history.times() == [(0, 0, 5), (0, 0, 10)]
+  expect history.outcomes() == [:ended(:failure)]
+}
+
+test "a job goes on retrying its child after its own requester has given up" {
+  api = Service { name: "api", workers: 1, calls: [to("db", 20, 3)] }
+  db = Service { name: "db", workers: 9, work_ms: 30 }
+  history = history_of([api, db], users(1, to("api", 5)))
+  expect history.times() == [(0, 0, 60), (0, 0, 30), (20, 20, 50), (40, 40, 70)]
+  expect history.outcomes() == [:ended(:timeout)]
+}
+
+test "a run may use all of max_attempts, and no more" {
+  db = Service { name: "db", workers: 9, work_ms: 30 }
+  plan = Plan(Scenario { services: [db], clients: [users(2, to("db", 5, 3))] })
+  expect run(plan, 6).attempts.size == 6
+  expect run(plan, each(1, 5)) fails TooManyAttempts { .. }
+}
