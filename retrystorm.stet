@@ -1,1 +1,36 @@
 // Simulates requests that pass through services with queues, timeouts and retries.
+
+import json { Json }
+import ./src/engine
+import ./src/plan { Plan }
+import ./src/report { Report }
+import ./src/scenario { Positive, Scenario }
+
+// What the backend chooses, whatever the customer's scenario says.
+data Options is Json {
+  // A run's time and memory grow with its attempts, which retries can multiply at every hop.
+  max_attempts: Positive = 1_000_000,
+}
+
+// Why there's no report.
+pub type Refusal = invalid_scenario | invalid_options | too_large
+
+pub data Error { refusal: Refusal, message: Text }
+
+// Runs a scenario until no work is left, and returns its report. All three are JSON. It uses no
+// ports, so a report can't depend on the clock, the machine or anything else but the arguments.
+export fn simulate(scenario_json: [u8], options_json: [u8]) -> Text fails Error uses nothing {
+  options = json.decode_strict<Options>(options_json) catch e {
+    fail Error { refusal: :invalid_options, message: "{e}" }
+  }
+
+  plan = Plan(json.decode_strict<Scenario>(scenario_json)) catch e {
+    fail Error { refusal: :invalid_scenario, message: "{e}" }
+  }
+
+  report = Report(plan, engine.run(plan, options.max_attempts)) catch e {
+    fail Error { refusal: :too_large, message: "{e}" }
+  }
+
+  json.encode(report)
+}

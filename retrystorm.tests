@@ -1,0 +1,35 @@
+const small = """
+  \{"services": [\{"name": "db", "workers": 1, "work_ms": 5}],
+   "clients": [\{"name": "users", "per_second": 10, "until_ms": 1000,
+                "call": \{"service": "db", "timeout_ms": 50}}]}
+  """
+
+fn refusal(scenario: Str, options: Str = `{}`) -> Text {
+  _ = simulate(scenario, options) catch e { return "{e.refusal.name}: {e.message}" }
+  "none"
+}
+
+test "a scenario goes in as JSON, and its report comes out" {
+  report = json.parse(simulate(small, `{}`))
+  expect report.at("clients").item(0).at("requests").at("succeeded").int() == 10
+  expect report.at("services").item(0).at("useful").at("work_ms").int() == 50
+}
+
+test "a refusal says what's wrong, and where" {
+  expect refusal(small.replace(`"workers": 1`, `"workers": 0`))
+    == `invalid_scenario: "services[0].workers": must be 1 to 1000000000`
+  expect refusal(small.replace(`"until_ms"`, `"from_ms": 1001, "until_ms"`))
+    == `invalid_scenario: "clients[0]": until_ms can't be before from_ms`
+  expect refusal(small.replace(`50}`, `50, "backoff_ms": 2, "max_backoff_ms": 1}`))
+    == `invalid_scenario: "clients[0].call": max_backoff_ms can't be below backoff_ms`
+  expect refusal(small.replace(`"service": "db"`, `"service": "cache"`))
+    == `invalid_scenario: there's no service named "cache"`
+  expect refusal(small, `{"max_attempts": 0}`)
+    == `invalid_options: "max_attempts": must be 1 to 1000000000`
+  expect refusal(small, `{"max_attempts": 9}`)
+    == "too_large: the scenario needs more than max_attempts, which is 9"
+}
+
+test "a misspelled setting is refused, and doesn't take its default" {
+  expect refusal(small.replace("work_ms", "work")).starts_with(`invalid_scenario: "services[0]"`)
+}
