@@ -1,0 +1,3 @@
+module retrystorm
+
+go 1.21

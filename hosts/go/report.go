@@ -1,0 +1,49 @@
+package retrystorm
+
+// A Report lists clients and services in the scenario's order.
+type Report struct {
+	Clients  []ClientReport  `json:"clients"`
+	Services []ServiceReport `json:"services"`
+}
+
+// A ClientReport says how one client's original requests ended.
+type ClientReport struct {
+	Name     string   `json:"name"`
+	Requests Outcomes `json:"requests"`
+	Retries  Retries  `json:"retries"`
+}
+
+// Outcomes counts original requests. Total is the sum of the other three.
+type Outcomes struct {
+	Total     int64 `json:"total"`
+	Succeeded int64 `json:"succeeded"`
+	Failed    int64 `json:"failed"`
+	TimedOut  int64 `json:"timed_out"`
+}
+
+// A ServiceReport says what became of the attempts that reached one service. Each was rejected by a
+// full queue, or became a useful or a wasted job.
+type ServiceReport struct {
+	Name     string `json:"name"`
+	Attempts int64  `json:"attempts"`
+	Rejected int64  `json:"rejected"`
+	// Useful jobs are those whose replies were used all the way up to a request that succeeded.
+	Useful Work `json:"useful"`
+	Wasted Work `json:"wasted"`
+	// LateReplies counts the wasted jobs that replied after their own requester had given up.
+	LateReplies int64   `json:"late_replies"`
+	Retries     Retries `json:"retries"`
+}
+
+// Work is the time for which jobs held workers: doing their own work, and blocked on their calls.
+type Work struct {
+	Jobs      int64 `json:"jobs"`
+	WorkMs    int64 `json:"work_ms"`
+	BlockedMs int64 `json:"blocked_ms"`
+}
+
+// Retries counts those that a service or a client sent, and those that only its budget stopped.
+type Retries struct {
+	Sent    int64 `json:"sent"`
+	Refused int64 `json:"refused"`
+}

@@ -1,0 +1,90 @@
+// Package retrystorm previews what a set of timeouts and retry policies does to a graph of services.
+package retrystorm
+
+// #cgo LDFLAGS: ${SRCDIR}/native/libretrystorm.a
+// #include <stdlib.h>
+// #include "native/retrystorm.h"
+import "C"
+
+import (
+	_ "embed"
+	"encoding/json"
+	"errors"
+	"fmt"
+	"runtime"
+	"unsafe"
+)
+
+// Go's build cache doesn't look at an archive in LDFLAGS, so this makes it notice a new one.
+//
+//go:embed native/libretrystorm.a
+var _ string
+
+// Each error from Simulate wraps one of these. The first two have messages that suit a customer.
+var (
+	ErrInvalidScenario = errors.New("invalid scenario")
+	ErrTooLarge        = errors.New("too large")
+	ErrInvalidOptions  = errors.New("invalid options")
+	// ErrInternal means that the library had a bug or ran out of memory. Only that call is lost.
+	ErrInternal = errors.New("internal error")
+)
+
+var refusals = map[C.retrystorm_Refusal]error{
+	C.retrystorm_Refusal_invalid_scenario: ErrInvalidScenario,
+	C.retrystorm_Refusal_invalid_options:  ErrInvalidOptions,
+	C.retrystorm_Refusal_too_large:        ErrTooLarge,
+}
+
+// Simulate runs a scenario until no work is left. Any number of goroutines may call it at once.
+func Simulate(scenario Scenario, options Options) (*Report, error) {
+	scenarioJSON, err := json.Marshal(scenario)
+	if err != nil {
+		return nil, fmt.Errorf("%w: %w", ErrInternal, err)
+	}
+	optionsJSON, err := json.Marshal(options)
+	if err != nil {
+		return nil, fmt.Errorf("%w: %w", ErrInternal, err)
+	}
+	reportJSON, err := simulateJSON(scenarioJSON, optionsJSON)
+	if err != nil {
+		return nil, err
+	}
+	var report Report
+	if err := json.Unmarshal(reportJSON, &report); err != nil {
+		return nil, fmt.Errorf("%w: %w", ErrInternal, err)
+	}
+	return &report, nil
+}
+
+func simulateJSON(scenario, options []byte) ([]byte, error) {
+	// The reason that a call stopped is kept by its thread.
+	runtime.LockOSThread()
+	defer runtime.UnlockOSThread()
+
+	// The library keeps pointers to the heap, so that can't be in Go's memory. Freeing it frees
+	// the result too.
+	heap := (*C.retrystorm_Heap)(C.calloc(1, C.sizeof_retrystorm_Heap))
+	if heap == nil {
+		return nil, fmt.Errorf("%w: out of memory", ErrInternal)
+	}
+	defer C.free(unsafe.Pointer(heap))
+	defer C.retrystorm_free_heap(heap)
+
+	var result C.retrystorm_TextOrError
+	if C.retrystorm_try_simulate(heap, lend(scenario), lend(options), &result) != C.retrystorm_RETURNED {
+		return nil, fmt.Errorf("%w: %s", ErrInternal, C.GoString(C.retrystorm_stopped()))
+	}
+	if result.kind == C.retrystorm_TextOrError_failed {
+		failure := (*C.retrystorm_Error)(unsafe.Pointer(&result.anon0))
+		return nil, fmt.Errorf("%w: %s", refusals[failure.refusal], copyText(failure.message))
+	}
+	return copyText(*(*C.retrystorm_Text)(unsafe.Pointer(&result.anon0))), nil
+}
+
+func lend(data []byte) C.retrystorm_Bytes {
+	return C.retrystorm_Bytes{data: (*C.uint8_t)(unsafe.SliceData(data)), size: C.size_t(len(data))}
+}
+
+func copyText(text C.retrystorm_Text) []byte {
+	return append([]byte(nil), unsafe.Slice((*byte)(unsafe.Pointer(text.data)), text.size)...)
+}

@@ -1,0 +1,93 @@
+package retrystorm
+
+import (
+	"errors"
+	"reflect"
+	"sync"
+	"testing"
+)
+
+// Three requests, 10 ms apart, reach one worker that needs 30 ms for each and has room to queue one.
+func crowded() Scenario {
+	one := int64(1)
+	return Scenario{
+		Services: []Service{{Name: "données", Workers: 1, QueueLimit: &one, WorkMs: 30}},
+		Clients: []Client{{
+			Name: "users", PerSecond: 100, UntilMs: 30,
+			Call:        CallPolicy{Service: "données", TimeoutMs: 40, MaxAttempts: 2},
+			RetryBudget: &RetryBudget{Burst: 1},
+		}},
+	}
+}
+
+func simulate(t *testing.T, scenario Scenario) *Report {
+	t.Helper()
+	report, err := Simulate(scenario, Options{})
+	if err != nil {
+		t.Fatal(err)
+	}
+	return report
+}
+
+func expect[T any](t *testing.T, got, want T) {
+	t.Helper()
+	if !reflect.DeepEqual(got, want) {
+		t.Errorf("got %+v, want %+v", got, want)
+	}
+}
+
+func TestReport(t *testing.T) {
+	report := simulate(t, crowded())
+	expect(t, report.Clients, []ClientReport{{
+		Name:     "users",
+		Requests: Outcomes{Total: 3, Succeeded: 1, Failed: 1, TimedOut: 1},
+		Retries:  Retries{Sent: 1, Refused: 1},
+	}})
+	expect(t, report.Services, []ServiceReport{{
+		Name: "données", Attempts: 4, Rejected: 2, LateReplies: 1,
+		Useful: Work{Jobs: 1, WorkMs: 30}, Wasted: Work{Jobs: 1, WorkMs: 30},
+	}})
+}
+
+func TestEmptyScenario(t *testing.T) {
+	expect(t, len(simulate(t, Scenario{}).Services), 0)
+}
+
+func TestRefusals(t *testing.T) {
+	noWorkers := crowded()
+	noWorkers.Services[0].Workers = 0
+	for _, c := range []struct {
+		scenario Scenario
+		options  Options
+		kind     error
+		message  string
+	}{
+		{noWorkers, Options{}, ErrInvalidScenario, `invalid scenario: "services[0].workers": must be 1 to 1000000000`},
+		{crowded(), Options{MaxAttempts: -1}, ErrInvalidOptions, `invalid options: "max_attempts": must be 1 to 1000000000`},
+		{crowded(), Options{MaxAttempts: 3}, ErrTooLarge, "too large: the scenario needs more than max_attempts, which is 3"},
+	} {
+		report, err := Simulate(c.scenario, c.options)
+		if report != nil || !errors.Is(err, c.kind) || err.Error() != c.message {
+			t.Errorf("got %v and %v, want %s", report, err, c.message)
+		}
+	}
+}
+
+func TestConcurrentCallsDontMix(t *testing.T) {
+	var group sync.WaitGroup
+	for i := int64(1); i <= 16; i++ {
+		scenario := crowded()
+		scenario.Clients[0].UntilMs = 1000 * i
+		want := simulate(t, scenario)
+		group.Add(1)
+		go func() {
+			defer group.Done()
+			for round := 0; round < 20; round++ {
+				got, err := Simulate(scenario, Options{})
+				expect(t, err, nil)
+				expect(t, got, want)
+			}
+		}()
+	}
+	group.Wait()
+}

@@ -1,0 +1,57 @@
+package retrystorm
+
+// Options are what the backend chooses, whatever a customer's scenario says. A zero means the default.
+type Options struct {
+	// MaxAttempts limits the attempts in a whole run, and so its time and memory. The default is 1,000,000.
+	MaxAttempts int64 `json:"max_attempts,omitempty"`
+}
+
+// A Scenario is a graph of services and the load on it. Numbers run from 0 to 1,000,000,000.
+type Scenario struct {
+	Services []Service `json:"services,omitempty"`
+	Clients  []Client  `json:"clients,omitempty"`
+}
+
+// A Service runs a job for each attempt that it accepts. The job holds a worker while it does its own
+// work, and then while it makes its calls.
+type Service struct {
+	Name    string `json:"name"`
+	Workers int64  `json:"workers"`
+	// QueueLimit is how many attempts may wait for a worker. If it's nil, any number may.
+	QueueLimit *int64 `json:"queue_limit,omitempty"`
+	WorkMs     int64  `json:"work_ms,omitempty"`
+	// Calls are made in turn, and the first to fail or time out fails the job.
+	Calls []CallPolicy `json:"calls,omitempty"`
+	// RetryBudget limits the retries that this service sends. If it's nil, only MaxAttempts does.
+	RetryBudget *RetryBudget `json:"retry_budget,omitempty"`
+}
+
+// A Client makes original requests from FromMs until just before UntilMs, however earlier ones fare.
+type Client struct {
+	Name        string       `json:"name"`
+	PerSecond   int64        `json:"per_second"`
+	FromMs      int64        `json:"from_ms,omitempty"`
+	UntilMs     int64        `json:"until_ms"`
+	Call        CallPolicy   `json:"call"`
+	RetryBudget *RetryBudget `json:"retry_budget,omitempty"`
+}
+
+// A CallPolicy says which service to call, how long to wait and how to retry.
+type CallPolicy struct {
+	Service string `json:"service"`
+	// TimeoutMs is for each attempt, including its time in the queue.
+	TimeoutMs int64 `json:"timeout_ms"`
+	// MaxAttempts counts the first attempt, so 1 means no retries. A zero means 1.
+	MaxAttempts int64 `json:"max_attempts,omitempty"`
+	// BackoffMs is the wait before the first retry. It doubles for each later one, up to
+	// MaxBackoffMs, and stays the same if that's zero.
+	BackoffMs    int64 `json:"backoff_ms,omitempty"`
+	MaxBackoffMs int64 `json:"max_backoff_ms,omitempty"`
+}
+
+// A RetryBudget earns Percent hundredths of a retry for each first attempt. It starts with Burst
+// retries, and never holds more.
+type RetryBudget struct {
+	Percent int64 `json:"percent"`
+	Burst   int64 `json:"burst"`
+}
