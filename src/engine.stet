@@ -1,5 +1,6 @@
 // Advances every request and its child calls, one event at a time, until no work is left.
 
+import random
 import ./budget { Budget }
 import ./call { Call, Step }
 import ./history { Attempt, AttemptId, CallId, CallRecord, History }
@@ -16,7 +17,13 @@ pub TooManyAttempts is Shown {
 }
 
 // Replies are events, and not direct calls, so that a deep graph needs no deep stack.
-type Action = time_out(AttemptId) | reply(AttemptId) | end_work(AttemptId) | send(CallId)
+type Action =
+  | begin_fault(Size)
+  | end_fault(Size)
+  | time_out(AttemptId)
+  | reply(AttemptId)
+  | end_work(AttemptId)
+  | send(CallId)
 
 data Event { at_ms: Int, action: Action }
 
@@ -24,10 +31,12 @@ data Event { at_ms: Int, action: Action }
 // take an attempt that arrives at the same time.
 fn Action.rank(self) -> (Int, Int) {
   match self {
-    :time_out(id) => (0, Int(id))
-    :reply(id) => (1, Int(id))
-    :end_work(id) => (2, Int(id))
-    :send(id) => (3, Int(id))
+    :begin_fault(index) => (0, index)
+    :end_fault(index) => (1, index)
+    :time_out(id) => (2, Int(id))
+    :reply(id) => (3, Int(id))
+    :end_work(id) => (4, Int(id))
+    :send(id) => (5, Int(id))
   }
 }
 
@@ -35,11 +44,16 @@ fn is_sooner(a: Event, b: Event) -> Bool {
   if a.at_ms != b.at_ms { a.at_ms < b.at_ms } else { a.action.rank() < b.action.rank() }
 }
 
+// A service as it runs, with the totals of the faults that are in force.
+type Station { pool: Pool<AttemptId>, delay_ms: Int = 0, error_percent: Int = 0 }
+
 type Engine {
   plan: read Plan,
   max_attempts: Positive,
   history: History,
-  pools: List<Pool<AttemptId>>,
+  stations: List<Station>,
+  // A generator for each node, so that one's settings don't change another's luck.
+  dice: List<random.Rng>,
   events: Heap<Event> = Heap(),
   now: Int = 0,
 }
@@ -52,7 +66,15 @@ pub fn run(plan: Plan, max_attempts: Positive) -> History fails TooManyAttempts 
     plan,
     max_attempts,
     history: History { budgets },
-    pools: services.map(service => Pool<AttemptId>.new(service.workers, service.queue_limit)),
+    stations: services.map(service => Station {
+      pool: Pool<AttemptId>.new(service.workers, service.queue_limit),
+    }),
+    dice: List.filled_by(plan.names.size, node => random.stream(plan.scenario.seed, node)),
+  }
+
+  for index, fault in plan.scenario.faults {
+    engine.schedule(fault.from_ms, :begin_fault(index))
+    engine.schedule(fault.until_ms, :end_fault(index))
   }
 
   engine.open_requests()
@@ -66,6 +88,8 @@ pub fn run(plan: Plan, max_attempts: Positive) -> History fails TooManyAttempts 
 
 fn Engine.perform(edit self, action: Action) {
   match action {
+    :begin_fault(index) => @apply_fault(index, 1)
+    :end_fault(index) => @apply_fault(index, -1)
     :time_out(id) => @time_out(id)
     :reply(id) => @deliver_reply(id)
     :end_work(id) => @end_work(id)
@@ -149,8 +173,15 @@ fn Engine.follow(edit self, id: CallId, step: Step) {
 
 fn Engine.service_of(self, id: AttemptId) -> Size { @link_of(@history.attempts[id].call).target }
 
+fn Engine.apply_fault(edit self, index: Size, sign: Int) {
+  fault = @plan.scenario.faults[index]
+  edit station = @stations[@plan.fault_targets[index]]
+  station.delay_ms += sign * fault.delay_ms
+  station.error_percent += sign * fault.error_percent
+}
+
 fn Engine.admit(edit self, id: AttemptId, service: Size) {
-  match @pools[service].admit(id) {
+  match @stations[service].pool.admit(id) {
     :started => @start_job(id, service)
     :queued => {}
     :rejected => {
@@ -163,7 +194,9 @@ fn Engine.admit(edit self, id: AttemptId, service: Size) {
 
 fn Engine.start_job(edit self, id: AttemptId, service: Size) {
   @history.attempts[id].started_ms = @now
-  @schedule(@now + @plan.scenario.services[service].work_ms, :end_work(id))
+  @history.attempts[id].is_ok = @dice[service].below(100) >= @stations[service].error_percent
+  work_ms = @plan.scenario.services[service].work_ms + @stations[service].delay_ms
+  @schedule(@now + work_ms, :end_work(id))
 }
 
 fn Engine.end_work(edit self, id: AttemptId) {
@@ -187,5 +220,5 @@ fn Engine.advance_job(edit self, id: AttemptId) {
 
   @history.attempts[id].replied_ms = @now
   @schedule(@now, :reply(id))
-  if @pools[service].release() is some(next) { @start_job(next, service) }
+  if @stations[service].pool.release() is some(next) { @start_job(next, service) }
 }

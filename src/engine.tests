@@ -1,10 +1,10 @@
 import ./budget { Allowance }
 import ./call { State }
 import ./samples { to, users }
-import ./scenario { CallPolicy, Client, Scenario, Service }
+import ./scenario { CallPolicy, Client, Fault, Scenario, Service }
 
-fn history_of(services: List<Service>, client: Client) -> History {
-  run(Plan(Scenario { services, clients: [client] }), 1000)
+fn history_of(services: List<Service>, client: Client, faults: List<Fault> = []) -> History {
+  run(Plan(Scenario { services, clients: [client], faults }), 1000)
 }
 
 fn History.outcomes(self) -> List<State> {
@@ -71,4 +71,30 @@ test "a run may use all of max_attempts, and no more" {
   plan = Plan(Scenario { services: [db], clients: [users(2, to("db", 5, 3))] })
   expect run(plan, 6).attempts.size == 6
   expect run(plan, each(1, 5)) fails TooManyAttempts { .. }
+}
+
+test "a fault slows the jobs that start during it, and overlapping delays add up" {
+  faults: List<Fault> = [
+    Fault { service: "db", from_ms: 10, until_ms: 30, delay_ms: 100 },
+    Fault { service: "db", from_ms: 20, until_ms: 21, delay_ms: 5 },
+    Fault { service: "db", from_ms: 30, until_ms: 30, delay_ms: 7 },
+  ]
+  db = Service { name: "db", workers: 9, work_ms: 1 }
+  expect history_of([db], users(4, to("db", 999)), faults).times()
+    == [(0, 0, 1), (10, 10, 111), (20, 20, 126), (30, 30, 31)]
+}
+
+test "an injected error comes after the job's own work, and a retry can outlast it" {
+  api = Service { name: "api", workers: 1, work_ms: 5, calls: [to("db", 50)] }
+  db = Service { name: "db", workers: 1, work_ms: 1 }
+  fault = Fault { service: "api", until_ms: 5, error_percent: 100 }
+  history = history_of([api, db], users(1, to("api", 99, 2)), [fault])
+  expect history.times() == [(0, 0, 5), (5, 5, 11), (10, 10, 11)]
+  expect history.outcomes() == [:ended(:success)]
+}
+
+test "about the given share of jobs fail" {
+  fault = Fault { service: "db", until_ms: 10_000, error_percent: 30 }
+  history = history_of([Service { name: "db", workers: 1 }], users(1000, to("db", 9)), [fault])
+  expect 250 <= history.outcomes().count(state => state == :ended(:failure)) <= 350
 }

@@ -1,9 +1,14 @@
 // A scenario that has been checked, with numbers in place of names.
 
 import graph
+import ./budget { max_number }
 import ./scenario { CallPolicy, Scenario }
 
-pub type Problem = repeated_name(Text) | unknown_service(Text) | cycle(List<Text>)
+pub type Problem =
+  | repeated_name(Text)
+  | unknown_service(Text)
+  | cycle(List<Text>)
+  | long_delays(Text)
 
 pub Problem is Shown {
   fn text(self) -> Text {
@@ -11,6 +16,7 @@ pub Problem is Shown {
       :repeated_name(name) => "the name \"{name}\" is used twice"
       :unknown_service(name) => "there's no service named \"{name}\""
       :cycle(names) => "these services call each other in a cycle: {names.join(", ")}"
+      :long_delays(name) => "the delays of the faults on \"{name}\" add up to over {max_number} ms"
     }
   }
 }
@@ -26,6 +32,8 @@ pub type Plan {
   // These have an item for each node.
   pub readonly names: List<Text>,
   pub readonly links_from: List<List<LinkId>>,
+  // The node of each of the scenario's faults.
+  pub readonly fault_targets: List<Size>,
 }
 
 pub fn Plan.new(take scenario: Scenario) -> Plan fails Problem {
@@ -39,7 +47,9 @@ pub fn Plan.new(take scenario: Scenario) -> Plan fails Problem {
 
   policies = scenario.services.map(service => service.calls)
     + scenario.clients.map(client => List.filled(1, client.call))
-  var plan = Plan { scenario, links: [], names, links_from: List.filled(names.size, []) }
+  fault_targets = scenario.faults.map(fault => find_service(scenario, nodes, fault.service))
+  links_from = List.filled(names.size, List<LinkId>())
+  var plan = Plan { scenario, links: [], names, links_from, fault_targets }
   for sender, outgoing in policies {
     for policy in outgoing {
       target = find_service(plan.scenario, nodes, policy.service)
@@ -49,6 +59,7 @@ pub fn Plan.new(take scenario: Scenario) -> Plan fails Problem {
   }
 
   plan.refuse_cycles()
+  plan.refuse_long_delays()
   plan
 }
 
@@ -56,6 +67,15 @@ pub fn Plan.new(take scenario: Scenario) -> Plan fails Problem {
 fn Plan.refuse_cycles(self) fails Problem {
   calls = graph.Graph.of_lists(@links_from.map(ids => ids.map(id => Int(@links[id].target))))
   _ = calls.reverse_toposort() catch cycle { fail :cycle(cycle.nodes.map(node => @names[node])) }
+}
+
+// Each attempt can then move the clock by only a few times max_number, so no run can overflow it.
+fn Plan.refuse_long_delays(self) fails Problem {
+  var delays = List.filled(@scenario.services.size, 0)
+  for index, node in @fault_targets {
+    delays[node] += @scenario.faults[index].delay_ms
+    if delays[node] > max_number { fail :long_delays(@names[node]) }
+  }
 }
 
 // The node of the client at this position in the scenario.

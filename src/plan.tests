@@ -1,4 +1,4 @@
-import ./scenario { Client, Name, Service }
+import ./scenario { Client, Fault, Name, Service }
 
 fn service(name: Name, calls: List<Name>) -> Service {
   Service {
@@ -34,4 +34,12 @@ test "only a service can be called" {
 test "services and clients need names of their own" {
   expect plan_of([service("api", []), service("api", [])]) fails :repeated_name("api")
   expect plan_of([service("api", []), service("users", [])]) fails :repeated_name("users")
+}
+
+test "a fault needs a service, and delays that can't overflow the clock" {
+  services = List.filled(1, service("db", []))
+  fault = Fault { service: "db", until_ms: 1, delay_ms: max_number }
+  expect Plan(Scenario { services, faults: [fault] }).fault_targets == [0]
+  expect Plan(Scenario { services, faults: [fault, fault] }) fails :long_delays("db")
+  expect Plan(Scenario { faults: [fault] }) fails :unknown_service("db")
 }

@@ -6,8 +6,14 @@ import ./call { AttemptLimit }
 
 pub type Name = Text where not it.is_empty(), "can't be empty"
 pub type Positive = Int where 1 <= it <= max_number
+pub type Percent = Int where 0 <= it <= 100
 
-pub data Scenario is Json { services: List<Service> = [], clients: List<Client> = [] }
+pub data Scenario is Json {
+  services: List<Service> = [],
+  clients: List<Client> = [],
+  faults: List<Fault> = [],
+  seed: Int = 0,
+}
 
 // A job holds a worker while it does its own work, and then while it makes its calls.
 pub data Service {
@@ -41,6 +47,18 @@ pub data CallPolicy {
   backoff_ms: Count = 0,
   max_backoff_ms: Count? = none,
 } where backoff_ms <= (max_backoff_ms else backoff_ms), "max_backoff_ms can't be below backoff_ms"
+
+// A fault affects the jobs that get a worker from from_ms until just before until_ms. Where faults
+// overlap, their delays add up, and so do their percentages.
+pub data Fault {
+  service: Name,
+  from_ms: Count = 0,
+  until_ms: Count,
+  // This is added to each job's own work.
+  delay_ms: Count = 0,
+  // The share of jobs that fail after their own work, without making their calls.
+  error_percent: Percent = 0,
+} where from_ms <= until_ms, "until_ms can't be before from_ms"
 
 // How many requests a client makes. Request i is due at from_ms + i * 1000 / per_second.
 pub fn Client.request_count(self) -> Int { ((@until_ms - @from_ms) * @per_second).ceil_div(1000) }

@@ -49,6 +49,15 @@ func TestReport(t *testing.T) {
 	}})
 }
 
+func TestFault(t *testing.T) {
+	scenario := crowded()
+	scenario.Clients[0].UntilMs = 1
+	scenario.Faults = []Fault{{Service: "données", UntilMs: 1, DelayMs: 5, ErrorPercent: 100}}
+	service := simulate(t, scenario).Services[0]
+	expect(t, service.Wasted, Work{Jobs: 1, WorkMs: 35})
+	expect(t, service.Useful, Work{Jobs: 1, WorkMs: 30})
+}
+
 func TestEmptyScenario(t *testing.T) {
 	expect(t, len(simulate(t, Scenario{}).Services), 0)
 }

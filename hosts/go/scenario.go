@@ -10,6 +10,9 @@ type Options struct {
 type Scenario struct {
 	Services []Service `json:"services,omitempty"`
 	Clients  []Client  `json:"clients,omitempty"`
+	Faults   []Fault   `json:"faults,omitempty"`
+	// Seed decides whatever is random, and may be any number.
+	Seed int64 `json:"seed,omitempty"`
 }
 
 // A Service runs a job for each attempt that it accepts. The job holds a worker while it does its own
@@ -54,4 +57,16 @@ type CallPolicy struct {
 type RetryBudget struct {
 	Percent int64 `json:"percent"`
 	Burst   int64 `json:"burst"`
+}
+
+// A Fault affects the jobs that get a worker from FromMs until just before UntilMs. Where faults
+// overlap, their delays add up, and so do their percentages.
+type Fault struct {
+	Service string `json:"service"`
+	FromMs  int64  `json:"from_ms,omitempty"`
+	UntilMs int64  `json:"until_ms"`
+	// DelayMs is added to each job's own work.
+	DelayMs int64 `json:"delay_ms,omitempty"`
+	// ErrorPercent of the jobs fail after their own work, without making their calls.
+	ErrorPercent int64 `json:"error_percent,omitempty"`
 }
