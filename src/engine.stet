@@ -52,7 +52,8 @@ type Engine {
   max_attempts: Positive,
   history: History,
   stations: List<Station>,
-  // A generator for each node, so that one's settings don't change another's luck.
+  // A generator for each node, so that a change of policy leaves the original requests as they
+  // were.
   dice: List<random.Rng>,
   events: Heap<Event> = Heap(),
   now: Int = 0,
@@ -107,9 +108,15 @@ fn Engine.link_of(self, id: CallId) -> read Link { @plan.links[@history.calls[id
 
 fn Engine.open_requests(edit self) {
   for index, client in @plan.scenario.clients {
-    link = @plan.links_from[@plan.client_node(index)][0]
+    node = @plan.client_node(index)
     for request in 0..client.request_count() {
-      @open_call(link, none, client.from_ms + request * 1000 / client.per_second)
+      offset_ms = if client.random_arrivals {
+        @dice[node].below(client.until_ms - client.from_ms)
+      } else {
+        request * 1000 / client.per_second
+      }
+
+      @open_call(@plan.links_from[node][0], none, client.from_ms + offset_ms)
     }
   }
 }
@@ -164,9 +171,16 @@ fn Engine.follow(edit self, id: CallId, step: Step) {
   record = @history.calls[id]
   match step {
     :ignore => {}
-    :retry => @schedule(@now + @link_of(id).policy.backoff(record.call.sent), :send(id))
+    :retry => @schedule_retry(id)
     :end(outcome) => if record.parent is some(parent) { @end_child(parent, outcome is :success) }
   }
+}
+
+fn Engine.schedule_retry(edit self, id: CallId) {
+  link = @plan.links[@history.calls[id].link]
+  backoff = link.policy.backoff(@history.calls[id].call.sent)
+  wait_ms = if link.policy.jitter { @dice[link.sender].between(0, backoff) } else { backoff }
+  @schedule(@now + wait_ms, :send(id))
 }
 
 // The service's side.
@@ -195,8 +209,9 @@ fn Engine.admit(edit self, id: AttemptId, service: Size) {
 fn Engine.start_job(edit self, id: AttemptId, service: Size) {
   @history.attempts[id].started_ms = @now
   @history.attempts[id].is_ok = @dice[service].below(100) >= @stations[service].error_percent
-  work_ms = @plan.scenario.services[service].work_ms + @stations[service].delay_ms
-  @schedule(@now + work_ms, :end_work(id))
+  settings = @plan.scenario.services[service]
+  work_ms = settings.work_ms + @dice[service].between(0, settings.work_spread_ms)
+  @schedule(@now + work_ms + @stations[service].delay_ms, :end_work(id))
 }
 
 fn Engine.end_work(edit self, id: AttemptId) {

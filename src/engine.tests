@@ -98,3 +98,28 @@ test "about the given share of jobs fail" {
   history = history_of([Service { name: "db", workers: 1 }], users(1000, to("db", 9)), [fault])
   expect 250 <= history.outcomes().count(state => state == :ended(:failure)) <= 350
 }
+
+test "work and jittered backoffs take every time in their ranges, and no other" {
+  db = Service { name: "db", workers: 99, work_ms: 5, work_spread_ms: 2 }
+  call = CallPolicy { ..to("db", 1, 2), backoff_ms: 3, jitter: true }
+  history = history_of([db], users(200, call))
+  expect Set.of(history.attempts.map(job => job.worked_ms - job.started_ms)) == Set.of([5, 6, 7])
+
+  // Requests are 10 ms apart, and time out after 1.
+  retries = history.attempts.filter(attempt => attempt.number == 2)
+  expect Set.of(retries.map(retry => retry.sent_ms % 10 - 1)) == Set.of([0, 1, 2, 3])
+}
+
+fn arrivals(seed: Int, call: CallPolicy) -> List<Int> {
+  client = Client { ..users(200, call), from_ms: 1000, random_arrivals: true }
+  db = Service { name: "db", workers: 1, work_spread_ms: 30 }
+  history = run(Plan(Scenario { services: [db], clients: [client], seed }), 1000)
+  history.calls.map(record => record.opened_ms)
+}
+
+test "random arrivals keep to the client's time, and depend on the seed but not on the policy" {
+  times = arrivals(1, to("db", 99))
+  expect times.size == 100 and times.all(time => 1000 <= time < 2000)
+  expect times == arrivals(1, CallPolicy { ..to("db", 2, 5), backoff_ms: 9, jitter: true })
+  expect times != arrivals(2, to("db", 99))
+}

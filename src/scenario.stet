@@ -21,7 +21,9 @@ pub data Service {
   workers: Positive,
   // How many attempts may wait for a worker. With none, any number may.
   queue_limit: Count? = none,
+  // A job's own work takes work_ms, and a random time from 0 to work_spread_ms.
   work_ms: Count = 0,
+  work_spread_ms: Count = 0,
   calls: List<CallPolicy> = [],
   retry_budget: Allowance? = none,
 }
@@ -32,6 +34,8 @@ pub data Client {
   per_second: Count,
   from_ms: Count = 0,
   until_ms: Count,
+  // Whether its requests come at random times, and not evenly spaced. There are just as many.
+  random_arrivals: Bool = false,
   call: CallPolicy,
   retry_budget: Allowance? = none,
 } where from_ms <= until_ms, "until_ms can't be before from_ms"
@@ -46,6 +50,8 @@ pub data CallPolicy {
   // the same if that's none.
   backoff_ms: Count = 0,
   max_backoff_ms: Count? = none,
+  // Whether to wait a random time from 0 to the backoff, and not all of it.
+  jitter: Bool = false,
 } where backoff_ms <= (max_backoff_ms else backoff_ms), "max_backoff_ms can't be below backoff_ms"
 
 // A fault affects the jobs that get a worker from from_ms until just before until_ms. Where faults
@@ -60,7 +66,7 @@ pub data Fault {
   error_percent: Percent = 0,
 } where from_ms <= until_ms, "until_ms can't be before from_ms"
 
-// How many requests a client makes. Request i is due at from_ms + i * 1000 / per_second.
+// How many requests a client makes: those that fit in its time, if they're evenly spaced.
 pub fn Client.request_count(self) -> Int { ((@until_ms - @from_ms) * @per_second).ceil_div(1000) }
 
 // The wait before a retry, after `failures` attempts have failed or timed out.

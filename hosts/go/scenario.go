@@ -22,7 +22,9 @@ type Service struct {
 	Workers int64  `json:"workers"`
 	// QueueLimit is how many attempts may wait for a worker. If it's nil, any number may.
 	QueueLimit *int64 `json:"queue_limit,omitempty"`
-	WorkMs     int64  `json:"work_ms,omitempty"`
+	// A job's own work takes WorkMs, and a random time from 0 to WorkSpreadMs.
+	WorkMs       int64 `json:"work_ms,omitempty"`
+	WorkSpreadMs int64 `json:"work_spread_ms,omitempty"`
 	// Calls are made in turn, and the first to fail or time out fails the job.
 	Calls []CallPolicy `json:"calls,omitempty"`
 	// RetryBudget limits the retries that this service sends. If it's nil, only MaxAttempts does.
@@ -31,12 +33,14 @@ type Service struct {
 
 // A Client makes original requests from FromMs until just before UntilMs, however earlier ones fare.
 type Client struct {
-	Name        string       `json:"name"`
-	PerSecond   int64        `json:"per_second"`
-	FromMs      int64        `json:"from_ms,omitempty"`
-	UntilMs     int64        `json:"until_ms"`
-	Call        CallPolicy   `json:"call"`
-	RetryBudget *RetryBudget `json:"retry_budget,omitempty"`
+	Name      string `json:"name"`
+	PerSecond int64  `json:"per_second"`
+	FromMs    int64  `json:"from_ms,omitempty"`
+	UntilMs   int64  `json:"until_ms"`
+	// RandomArrivals has the requests come at random times, and not evenly spaced. There are just as many.
+	RandomArrivals bool         `json:"random_arrivals,omitempty"`
+	Call           CallPolicy   `json:"call"`
+	RetryBudget    *RetryBudget `json:"retry_budget,omitempty"`
 }
 
 // A CallPolicy says which service to call, how long to wait and how to retry.
@@ -50,6 +54,8 @@ type CallPolicy struct {
 	// MaxBackoffMs, and stays the same if that's zero.
 	BackoffMs    int64 `json:"backoff_ms,omitempty"`
 	MaxBackoffMs int64 `json:"max_backoff_ms,omitempty"`
+	// Jitter waits a random time from 0 to the backoff, and not all of it.
+	Jitter bool `json:"jitter,omitempty"`
 }
 
 // A RetryBudget earns Percent hundredths of a retry for each first attempt. It starts with Burst
