@@ -220,19 +220,25 @@ fn Engine.end_work(edit self, id: AttemptId) {
 }
 
 fn Engine.end_child(edit self, id: AttemptId, is_ok: Bool) {
-  if not is_ok { @history.attempts[id].is_ok = false }
-  @advance_job(id)
+  edit job = @history.attempts[id]
+  job.calls_ended += 1
+  if not is_ok { job.is_ok = false }
+  if job.calls_ended == job.calls_made { @advance_job(id) }
 }
 
-// Makes a job's next call, or ends the job if it has failed or has none left.
+// Makes a job's next calls, or ends the job if it has failed or has none left.
 fn Engine.advance_job(edit self, id: AttemptId) {
   service = @service_of(id)
-  job = @history.attempts[id]
-  if job.is_ok and @plan.links_from[service].get(job.calls_made) is some(link) {
-    @history.attempts[id].calls_made += 1
-    return @open_call(link, id, @now)
-  }
+  made = @history.attempts[id].calls_made
+  total = @plan.links_from[service].size
+  if made == total or not @history.attempts[id].is_ok { return @end_job(id, service) }
 
+  until = if @plan.scenario.services[service].parallel_calls { total } else { made + 1 }
+  for next in made..until { @open_call(@plan.links_from[service][next], id, @now) }
+  @history.attempts[id].calls_made = until
+}
+
+fn Engine.end_job(edit self, id: AttemptId, service: Size) {
   @history.attempts[id].replied_ms = @now
   @schedule(@now, :reply(id))
   if @stations[service].pool.release() is some(next) { @start_job(next, service) }

@@ -123,3 +123,13 @@ test "random arrivals keep to the client's time, and depend on the seed but not 
   expect times == arrivals(1, CallPolicy { ..to("db", 2, 5), backoff_ms: 9, jitter: true })
   expect times != arrivals(2, to("db", 99))
 }
+
+test "parallel calls go out together, and the job waits for the last even if one has failed" {
+  (first_timeout, outcome) = each((50, State.ended(:success)), (5, State.ended(:failure)))
+  calls: List<CallPolicy> = [to("db", first_timeout), to("db", 50)]
+  api = Service { name: "api", workers: 1, calls, parallel_calls: true }
+  db = Service { name: "db", workers: 1, work_ms: 10 }
+  history = history_of([api, db], users(1, to("api", 99)))
+  expect history.times() == [(0, 0, 20), (0, 0, 10), (0, 10, 20)]
+  expect history.outcomes() == [outcome]
+}

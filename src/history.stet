@@ -33,6 +33,7 @@ pub data Attempt {
   worked_ms: Int,
   replied_ms: Int,
   calls_made: Size = 0,
+  calls_ended: Size = 0,
   is_rejected: Bool = false,
   is_ok: Bool = true,
   // Whether its sender was still waiting for the reply.

@@ -24,7 +24,10 @@ pub data Service {
   // A job's own work takes work_ms, and a random time from 0 to work_spread_ms.
   work_ms: Count = 0,
   work_spread_ms: Count = 0,
+  // They're made in turn, and the first to fail or time out fails the job.
   calls: List<CallPolicy> = [],
+  // Whether to make them all at once instead, and wait for every one to end.
+  parallel_calls: Bool = false,
   retry_budget: Allowance? = none,
 }
 
