@@ -1,16 +1,11 @@
 // Simulates requests that pass through services with queues, timeouts and retries.
 
-import json { Json }
+import json
 import ./src/engine
+import ./src/options { Options }
 import ./src/plan { Plan }
 import ./src/report { Report }
-import ./src/scenario { Positive, Scenario }
-
-// What the backend chooses, whatever the customer's scenario says.
-data Options is Json {
-  // A run's time and memory grow with its attempts, which retries can multiply at every hop.
-  max_attempts: Positive = 1_000_000,
-}
+import ./src/scenario { Scenario }
 
 // Why there's no report.
 pub type Refusal = invalid_scenario | invalid_options | too_large
@@ -28,7 +23,7 @@ export fn simulate(scenario_json: [u8], options_json: [u8]) -> Text fails Error 
     fail Error { refusal: :invalid_scenario, message: "{e}" }
   }
 
-  report = Report(plan, engine.run(plan, options.max_attempts)) catch e {
+  report = Report(plan, engine.run(plan, options.max_attempts), options) catch e {
     fail Error { refusal: :too_large, message: "{e}" }
   }
 

@@ -39,3 +39,5 @@ pub data Attempt {
   // Whether its sender was still waiting for the reply.
   was_in_time: Bool = false,
 }
+
+pub fn Attempt.work_ms(self) -> Int { @worked_ms - @started_ms }

@@ -81,6 +81,9 @@ fn Plan.refuse_long_delays(self) fails Problem {
 // The node of the client at this position in the scenario.
 pub fn Plan.client_node(self, client: Int) -> Int { @scenario.services.size + client }
 
+// The position in the scenario of the client at this node.
+pub fn Plan.client_at(self, node: Int) -> Size { node - @scenario.services.size }
+
 fn find_service(scenario: Scenario, nodes: Map<Text, Size>, name: Str) -> Size fails Problem {
   if nodes.get(name) is some(node) and node < scenario.services.size { return node }
   fail :unknown_service(name)

@@ -2,10 +2,16 @@
 
 import json { Json }
 import ./history { Attempt, AttemptId, History }
+import ./options { Options }
 import ./outcomes { Outcomes }
+import ./paths { PathReport, worst_paths }
 import ./plan { Plan }
 
-pub data Report is Json { clients: List<ClientReport>, services: List<ServiceReport> }
+pub data Report is Json {
+  clients: List<ClientReport>,
+  services: List<ServiceReport>,
+  paths: List<PathReport>,
+}
 
 pub data ClientReport { name: Text, requests: Outcomes = Outcomes(), retries: Retries }
 
@@ -27,11 +33,12 @@ pub data Work { jobs: Int = 0, work_ms: Int = 0, blocked_ms: Int = 0 }
 // The retries that a service or a client sent, and those that only its budget stopped.
 pub data Retries { sent: Int, refused: Int }
 
-pub fn Report.new(plan: Plan, history: History) -> Report {
+pub fn Report.new(plan: Plan, history: History, options: Options) -> Report {
   is_useful = find_useful(history)
   Report {
     clients: report_clients(plan, history),
     services: report_services(plan, history, is_useful),
+    paths: worst_paths(plan, history, is_useful, options.top_paths),
   }
 }
 
@@ -56,7 +63,7 @@ fn report_clients(plan: Plan, history: History) -> List<ClientReport> {
 
   for record in history.calls {
     if record.parent is none {
-      clients[plan.links[record.link].sender - plan.client_node(0)].requests.add(record.call)
+      clients[plan.client_at(plan.links[record.link].sender)].requests.add(record.call)
     }
   }
 
@@ -90,7 +97,7 @@ fn ServiceReport.add(edit self, attempt: Attempt, is_useful: Bool) {
   if not attempt.was_in_time { @late_replies += 1 }
   edit work = if is_useful { @useful } else { @wasted }
   work.jobs += 1
-  work.work_ms += attempt.worked_ms - attempt.started_ms
+  work.work_ms += attempt.work_ms()
   work.blocked_ms += attempt.replied_ms - attempt.worked_ms
 }
 

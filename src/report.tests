@@ -5,7 +5,7 @@ import ./scenario { Client, Scenario, Service }
 
 fn report_of(services: List<Service>, client: Client) -> Report {
   plan = Plan(Scenario { services, clients: [client] })
-  Report(plan, engine.run(plan, 1000))
+  Report(plan, engine.run(plan, 1000), Options {})
 }
 
 test "each request and each attempt is counted once" {

@@ -4,6 +4,8 @@ package retrystorm
 type Report struct {
 	Clients  []ClientReport  `json:"clients"`
 	Services []ServiceReport `json:"services"`
+	// Paths are the call paths that multiply the load most, the worst first.
+	Paths []PathReport `json:"paths"`
 }
 
 // A ClientReport says how one client's original requests ended.
@@ -46,4 +48,18 @@ type Work struct {
 type Retries struct {
 	Sent    int64 `json:"sent"`
 	Refused int64 `json:"refused"`
+}
+
+// A PathReport is about the attempts that reached a service by one path.
+type PathReport struct {
+	// Path is a client, and then each service on the way.
+	Path []string `json:"path"`
+	// Amplification is Attempts divided by the client's Requests, over the whole run.
+	Amplification float64 `json:"amplification"`
+	Requests      int64   `json:"requests"`
+	Attempts      int64   `json:"attempts"`
+	// Retries counts the attempts that were retries of the last hop.
+	Retries int64 `json:"retries"`
+	// WastedMs is the last service's own work on them that was wasted.
+	WastedMs int64 `json:"wasted_ms"`
 }

@@ -47,6 +47,10 @@ func TestReport(t *testing.T) {
 		Name: "données", Attempts: 4, Rejected: 2, LateReplies: 1,
 		Useful: Work{Jobs: 1, WorkMs: 30}, Wasted: Work{Jobs: 1, WorkMs: 30},
 	}})
+	expect(t, report.Paths, []PathReport{{
+		Path: []string{"users", "données"}, Amplification: 4.0 / 3,
+		Requests: 3, Attempts: 4, Retries: 1, WastedMs: 30,
+	}})
 }
 
 func TestFault(t *testing.T) {

@@ -4,6 +4,8 @@ package retrystorm
 type Options struct {
 	// MaxAttempts limits the attempts in a whole run, and so its time and memory. The default is 1,000,000.
 	MaxAttempts int64 `json:"max_attempts,omitempty"`
+	// TopPaths is how many call paths to report. The default is 10.
+	TopPaths int64 `json:"top_paths,omitempty"`
 }
 
 // A Scenario is a graph of services and the load on it. Numbers run from 0 to 1,000,000,000.

@@ -1,0 +1,11 @@
+// What the backend chooses, whatever the customer's scenario says.
+
+import json { Json }
+import ./budget { Count }
+import ./scenario { Positive }
+
+pub data Options is Json {
+  // A run's time and memory grow with its attempts, which retries can multiply at every hop.
+  max_attempts: Positive = 1_000_000,
+  top_paths: Count = 10,
+}

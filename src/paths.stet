@@ -1,0 +1,101 @@
+// Finds the call paths that multiply the load most.
+
+import ./history { AttemptId, History }
+import ./plan { Plan }
+
+pub data PathReport {
+  // A client, and then each service on the way.
+  path: List<Text>,
+  // The attempts that reached the last service by this path, for each of the client's requests.
+  amplification: F64,
+  requests: Int,
+  attempts: Int,
+  // How many of those were retries of the last hop. The other extra ones come from further up.
+  retries: Int,
+  // The last service's own work on them that was wasted.
+  wasted_ms: Int,
+}
+
+// A path, as the one before it and one more node. The graph can have exponentially many, so only
+// those that an attempt took are made.
+data Branch {
+  before: Size?,
+  node: Size,
+  requests: Int,
+  attempts: Int = 0,
+  retries: Int = 0,
+  wasted_ms: Int = 0,
+}
+
+// Returns at most `count` paths, the worst first.
+pub fn worst_paths(
+  plan: Plan,
+  history: History,
+  is_useful: SideTable<AttemptId, Bool>,
+  count: Size,
+) -> List<PathReport> {
+  branches = grow_branches(plan, history, is_useful)
+  var taken = branches.filter(branch => branch.attempts > 0)
+  taken.sort_with(is_worse)
+  taken.first_items(count).map(branch => PathReport {
+    path: names_along(plan, branches, branch),
+    amplification: F64(branch.attempts) / F64(branch.requests),
+    requests: branch.requests,
+    attempts: branch.attempts,
+    retries: branch.retries,
+    wasted_ms: branch.wasted_ms,
+  })
+}
+
+// The first branches are the clients, in order.
+fn grow_branches(
+  plan: Plan,
+  history: History,
+  is_useful: SideTable<AttemptId, Bool>,
+) -> List<Branch> {
+  var branches = List<Branch>()
+  for index, client in plan.scenario.clients {
+    node = plan.client_node(index)
+    branches.push(Branch { before: none, node, requests: client.request_count() })
+  }
+
+  var known = Map<(Size, Size), Size>()
+  var branch_of = SideTable<AttemptId, Size>.filled(history.attempts, 0)
+  for id: AttemptId, attempt in history.attempts {
+    record = history.calls[attempt.call]
+    link = plan.links[record.link]
+    before: Size = if record.parent is some(parent) {
+      branch_of[parent]
+    } else {
+      plan.client_at(link.sender)
+    }
+
+    at = known.get_or_insert((before, link.target), branches.size)
+    if at == branches.size {
+      branches.push(Branch { before, node: link.target, requests: branches[before].requests })
+    }
+
+    branch_of[id] = at
+    edit branch = branches[at]
+    branch.attempts += 1
+    if attempt.number > 1 { branch.retries += 1 }
+    if not is_useful[id] { branch.wasted_ms += attempt.work_ms() }
+  }
+
+  branches
+}
+
+// Compares attempts per request exactly, and then attempts.
+fn is_worse(a: Branch, b: Branch) -> Bool {
+  (a.attempts * b.requests, a.attempts) > (b.attempts * a.requests, b.attempts)
+}
+
+fn names_along(plan: Plan, branches: [Branch], last: Branch) -> List<Text> {
+  var names = List<Text>(), branch = last
+  loop {
+    names.push(plan.names[branch.node])
+    branch = branches[branch.before else break]
+  }
+
+  names.reversed()
+}
