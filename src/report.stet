@@ -6,11 +6,13 @@ import ./options { Options }
 import ./outcomes { Outcomes }
 import ./paths { PathReport, worst_paths }
 import ./plan { Plan }
+import ./timeline { Interval }
 
 pub data Report is Json {
   clients: List<ClientReport>,
   services: List<ServiceReport>,
   paths: List<PathReport>,
+  timeline: List<Interval>,
 }
 
 pub data ClientReport { name: Text, requests: Outcomes = Outcomes(), retries: Retries }
@@ -39,6 +41,7 @@ pub fn Report.new(plan: Plan, history: History, options: Options) -> Report {
     clients: report_clients(plan, history),
     services: report_services(plan, history, is_useful),
     paths: worst_paths(plan, history, is_useful, options.top_paths),
+    timeline: timeline.intervals_of(plan, history, is_useful, options),
   }
 }
 

@@ -6,6 +6,8 @@ type Report struct {
 	Services []ServiceReport `json:"services"`
 	// Paths are the call paths that multiply the load most, the worst first.
 	Paths []PathReport `json:"paths"`
+	// Timeline runs from 0 until the last client has stopped.
+	Timeline []Interval `json:"timeline"`
 }
 
 // A ClientReport says how one client's original requests ended.
@@ -62,4 +64,21 @@ type PathReport struct {
 	Retries int64 `json:"retries"`
 	// WastedMs is the last service's own work on them that was wasted.
 	WastedMs int64 `json:"wasted_ms"`
+}
+
+// An Interval is one step of the timeline.
+type Interval struct {
+	FromMs int64 `json:"from_ms"`
+	// Requests are the original requests that began in the interval, by how they ended later.
+	Requests Outcomes `json:"requests"`
+	// Services has a sample for each service, in the scenario's order.
+	Services []Sample `json:"services"`
+}
+
+// A Sample has the attempts that reached a service in an interval, how many of those proved useful,
+// and the length of its queue at the end.
+type Sample struct {
+	Attempts int64 `json:"attempts"`
+	Useful   int64 `json:"useful"`
+	Queued   int64 `json:"queued"`
 }

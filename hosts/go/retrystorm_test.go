@@ -53,6 +53,17 @@ func TestReport(t *testing.T) {
 	}})
 }
 
+func TestTimeline(t *testing.T) {
+	report, err := Simulate(crowded(), Options{IntervalMs: 15})
+	if err != nil {
+		t.Fatal(err)
+	}
+	expect(t, report.Timeline, []Interval{
+		{0, Outcomes{Total: 2, Succeeded: 1, TimedOut: 1}, []Sample{{Attempts: 2, Useful: 1, Queued: 1}}},
+		{15, Outcomes{Total: 1, Failed: 1}, []Sample{{Attempts: 2, Queued: 1}}},
+	})
+}
+
 func TestFault(t *testing.T) {
 	scenario := crowded()
 	scenario.Clients[0].UntilMs = 1
@@ -78,6 +89,8 @@ func TestRefusals(t *testing.T) {
 		{noWorkers, Options{}, ErrInvalidScenario, `invalid scenario: "services[0].workers": must be 1 to 1000000000`},
 		{crowded(), Options{MaxAttempts: -1}, ErrInvalidOptions, `invalid options: "max_attempts": must be 1 to 1000000000`},
 		{crowded(), Options{MaxAttempts: 3}, ErrTooLarge, "too large: the scenario needs more than max_attempts, which is 3"},
+		{crowded(), Options{IntervalMs: 1, MaxSamples: 29}, ErrTooLarge,
+			"too large: the timeline needs more than max_samples, which is 29, so it needs a longer interval_ms"},
 	} {
 		report, err := Simulate(c.scenario, c.options)
 		if report != nil || !errors.Is(err, c.kind) || err.Error() != c.message {

@@ -6,6 +6,10 @@ type Options struct {
 	MaxAttempts int64 `json:"max_attempts,omitempty"`
 	// TopPaths is how many call paths to report. The default is 10.
 	TopPaths int64 `json:"top_paths,omitempty"`
+	// IntervalMs is the length of the timeline's intervals. The default is 1,000.
+	IntervalMs int64 `json:"interval_ms,omitempty"`
+	// MaxSamples limits the timeline's intervals times its services. The default is 100,000.
+	MaxSamples int64 `json:"max_samples,omitempty"`
 }
 
 // A Scenario is a graph of services and the load on it. Numbers run from 0 to 1,000,000,000.
