@@ -1,0 +1,165 @@
+// Compares whole reports with the model's, on small scenarios that are full of ties.
+
+import random { Rng }
+import ./budget { Allowance }
+import ./engine
+import ./model { Job, Request, World }
+import ./options { Options }
+import ./outcomes { Outcomes }
+import ./plan { Plan }
+import ./report { Report, Retries, ServiceReport, Work }
+import ./scenario { CallPolicy, Client, Fault, Scenario, Service }
+import ./timeline { Sample }
+
+fn any_policy(edit rng: Rng, service: Int) -> CallPolicy {
+  backoff_ms = rng.below(4)
+  CallPolicy {
+    service: "s{service}",
+    timeout_ms: rng.between(1, 20),
+    max_attempts: rng.between(1, 4),
+    backoff_ms,
+    max_backoff_ms: if rng.chance(0.5) { backoff_ms + rng.below(9) } else { none },
+  }
+}
+
+fn any_budget(edit rng: Rng) -> Allowance? {
+  if rng.chance(0.5) {
+    Allowance { percent: 25 * rng.below(6), burst: rng.below(3) }
+  } else {
+    none
+  }
+}
+
+// A service calls only later ones, so there's no cycle.
+pub fn any_scenario(edit rng: Rng) -> Scenario {
+  count = rng.between(1, 4)
+  var scenario = Scenario {}
+  for index in 0..count {
+    call_count = if index + 1 < count { rng.below(3) } else { 0 }
+    scenario.services.push(Service {
+      name: "s{index}",
+      workers: rng.between(1, 3),
+      queue_limit: if rng.chance(0.5) { rng.below(3) } else { none },
+      work_ms: rng.below(5),
+      calls: List.filled_by(
+        call_count,
+        _ => any_policy(edit rng, rng.between(index + 1, count - 1)),
+      ),
+      parallel_calls: rng.chance(0.5),
+      retry_budget: any_budget(edit rng),
+    })
+  }
+
+  for index in 0..rng.between(1, 2) {
+    from_ms = rng.below(10)
+    entry = if index == 0 { 0 } else { rng.below(count) }
+    scenario.clients.push(Client {
+      name: "c{index}",
+      per_second: 110 * rng.below(11),
+      from_ms,
+      until_ms: from_ms + rng.below(16),
+      call: any_policy(edit rng, entry),
+      retry_budget: any_budget(edit rng),
+    })
+  }
+
+  for _ in 0..rng.below(4) {
+    from_ms = rng.below(20)
+    scenario.faults.push(Fault {
+      service: "s{rng.below(count)}",
+      from_ms,
+      until_ms: from_ms + rng.below(12),
+      delay_ms: rng.below(8),
+      error_percent: if rng.chance(0.3) { 100 } else { 0 },
+    })
+  }
+
+  scenario
+}
+
+fn expect_outcomes(got: Outcomes, requests: [Request]) {
+  expect got.total == requests.size
+  expect got.succeeded == requests.count(request => request.outcome == "success")
+  expect got.failed == requests.count(request => request.outcome == "failure")
+  expect got.timed_out == requests.count(request => request.outcome == "timeout")
+}
+
+fn work_of(jobs: [Job]) -> Work {
+  Work {
+    jobs: jobs.size,
+    work_ms: jobs.sum(job => job.work_ms),
+    blocked_ms: jobs.sum(job => job.blocked_ms),
+  }
+}
+
+fn retries_of(world: World, name: Str) -> Retries {
+  Retries { sent: world.wallets[name].sent, refused: world.wallets[name].refused }
+}
+
+fn requests_of(world: World, client: Str) -> List<Request> {
+  world.requests.filter(request => request.parent is none and request.path[0] == client)
+}
+
+fn expect_totals(report: Report, world: World) {
+  for index, client in world.scenario.clients {
+    expect_outcomes(report.clients[index].requests, requests_of(world, client.name))
+    expect report.clients[index].retries == retries_of(world, client.name)
+  }
+
+  for index, service in world.scenario.services {
+    jobs = world.jobs.filter(job => job.service() == service.name)
+    expect report.services[index] == ServiceReport {
+      name: service.name,
+      attempts: jobs.size,
+      rejected: jobs.count(job => job.is_rejected),
+      useful: work_of(jobs.filter(job => job.is_useful)),
+      wasted: work_of(jobs.filter(job => not job.is_useful and not job.is_rejected)),
+      late_replies: jobs.count(job => job.is_late),
+      retries: retries_of(world, service.name),
+    }
+  }
+}
+
+fn expect_paths(report: Report, world: World) {
+  expect report.paths.size == Set.of(world.jobs.map(job => job.path)).size
+  expect Set.of(report.paths.map(got => got.path)) == Set.of(world.jobs.map(job => job.path))
+  expect report.paths.map(got => -got.amplification).is_sorted()
+  for got in report.paths {
+    jobs = world.jobs.filter(job => job.path == got.path)
+    expect got.attempts == jobs.size and got.retries == jobs.count(job => job.is_retry)
+    expect got.requests == requests_of(world, got.path[0]).size
+    expect got.amplification == F64(jobs.size) / F64(got.requests)
+    expect got.wasted_ms == work_of(jobs.filter(job => not job.is_useful)).work_ms
+  }
+}
+
+fn expect_timeline(report: Report, world: World, width: Int) {
+  expect report.timeline.sum(each => each.requests.total)
+    == world.requests.count(request => request.parent is none)
+  for interval in report.timeline {
+    (from, until) = (interval.from_ms, interval.from_ms + width)
+    began =
+      world.requests.filter(request => request.parent is none and from <= request.born < until)
+    expect_outcomes(interval.requests, began)
+    for index, service in world.scenario.services {
+      jobs = world.jobs.filter(job => job.service() == service.name and from <= job.sent < until)
+      expect interval.services[index] == Sample {
+        attempts: jobs.size,
+        useful: jobs.count(job => job.is_useful),
+        queued: world.queues[until - 1][index],
+      }
+    }
+  }
+}
+
+test "the report is the model's" (seed: Int) {
+  var rng = random.new(seed)
+  scenario = any_scenario(edit rng)
+  options = Options { top_paths: 1000, interval_ms: rng.between(1, 7) }
+  plan = Plan(scenario)
+  report = Report(plan, engine.run(plan, options.max_attempts), options)
+  world = model.play(scenario, 40)
+  expect_totals(report, world)
+  expect_paths(report, world)
+  expect_timeline(report, world, options.interval_ms)
+}
