@@ -36,6 +36,13 @@ test "services and clients need names of their own" {
   expect plan_of([service("api", []), service("users", [])]) fails :repeated_name("users")
 }
 
+test "each problem has a message that a customer can act on" {
+  expect "{Problem.repeated_name("db")}" == `the name "db" is used twice`
+  expect "{Problem.cycle(["a", "b"])}" == "these services call each other in a cycle: a, b"
+  expect "{Problem.long_delays("db")}"
+    == `the delays of the faults on "db" add up to over 1000000000 ms`
+}
+
 test "a fault needs a service, and delays that can't overflow the clock" {
   services = List.filled(1, service("db", []))
   fault = Fault { service: "db", until_ms: 1, delay_ms: max_number }

@@ -1,0 +1,103 @@
+// Checks the rules in NOTES.md on whole runs, with all of the randomness that the model leaves out.
+
+import random
+import ./agreement { any_scenario }
+import ./engine
+import ./history { Attempt, History }
+import ./options { Options }
+import ./plan { Link, Plan }
+import ./report { Report }
+
+fn any_plan(seed: Int) -> Plan {
+  var rng = random.new(seed)
+  var scenario = any_scenario(edit rng)
+  scenario.seed = seed
+  for edit service in scenario.services {
+    service.work_spread_ms = rng.below(6)
+    for edit call in service.calls { call.jitter = rng.chance(0.5) }
+  }
+
+  for edit client in scenario.clients {
+    client.random_arrivals = rng.chance(0.5)
+    client.call.jitter = rng.chance(0.5)
+  }
+
+  for edit fault in scenario.faults { fault.error_percent = rng.below(101) }
+  Plan(scenario)
+}
+
+fn run(plan: Plan) -> History { engine.run(plan, 1_000_000) }
+
+fn link_of(plan: Plan, history: History, attempt: Attempt) -> Link {
+  plan.links[history.calls[attempt.call].link]
+}
+
+test "every request ends once, and only a good reply before its timeout makes it a success" (
+  seed: Int,
+) {
+  plan = any_plan(seed)
+  history = run(plan)
+  for index, client in Report(plan, history, Options {}).clients {
+    expect client.requests.total == plan.scenario.clients[index].request_count()
+  }
+
+  for id, attempts in history.attempts.group_by(attempt => Int(attempt.call)) {
+    policy = link_of(plan, history, attempts[0]).policy
+    last = attempts[attempts.size - 1]
+    state = history.calls[id].call.state
+    if last.replied_ms - last.sent_ms >= policy.timeout_ms {
+      expect state == :ended(:timeout)
+    } else {
+      expect state == :ended(if last.is_ok { :success } else { :failure })
+    }
+
+    // Each retry follows a failure or a timeout, within the limit.
+    expect attempts.size <= policy.max_attempts
+    for at in 1..attempts.size {
+      (earlier, sent_ms) = (attempts[at - 1], attempts[at].sent_ms)
+      deadline = earlier.sent_ms + policy.timeout_ms
+      expect sent_ms >= min(deadline, earlier.replied_ms)
+      expect not earlier.is_ok or earlier.replied_ms >= deadline
+    }
+  }
+}
+
+test "at no point has a sender retried more than its budget allows" (seed: Int) {
+  plan = any_plan(seed)
+  history = run(plan)
+  allowances = plan.scenario.services.map(service => service.retry_budget)
+    + plan.scenario.clients.map(client => client.retry_budget)
+  var balances = allowances.map(allowance => 100 * (allowance?.burst else 0))
+  for attempt in history.attempts {
+    sender = link_of(plan, history, attempt).sender
+    allowance = allowances[sender] else continue
+    balances[sender] += if attempt.number == 1 { allowance.percent } else { -100 }
+    expect balances[sender] >= 0
+  }
+}
+
+test "a service keeps to its workers and its queue, and counts each job's work once" (seed: Int) {
+  plan = any_plan(seed)
+  history = run(plan)
+  report = Report(plan, history, Options {})
+  for node, service in plan.scenario.services {
+    jobs = history.attempts.filter(
+      job => not job.is_rejected and link_of(plan, history, job).target == node
+    )
+    for job in jobs {
+      expect job.work_ms() >= service.work_ms
+      busy = jobs.count(other => other.started_ms <= job.started_ms < other.replied_ms)
+      queued = jobs.count(other => other.sent_ms <= job.sent_ms < other.started_ms)
+      expect busy <= service.workers and queued <= (service.queue_limit else queued)
+    }
+
+    (useful, wasted) = (report.services[node].useful, report.services[node].wasted)
+    expect useful.jobs + wasted.jobs == jobs.size
+    expect useful.work_ms + wasted.work_ms == jobs.sum(job => job.work_ms())
+  }
+}
+
+test "a scenario always gives the same report" (seed: Int) {
+  plan = any_plan(seed)
+  expect Report(plan, run(plan), Options {}) == Report(plan, run(plan), Options {})
+}
