@@ -1,0 +1,119 @@
+// Preview simulates the scenario in a JSON file, and prints what a console would show.
+package main
+
+import (
+	"bytes"
+	"encoding/json"
+	"errors"
+	"flag"
+	"fmt"
+	"io"
+	"os"
+	"strings"
+	"text/tabwriter"
+
+	"retrystorm"
+)
+
+const barWidth = 20
+
+func main() {
+	var options retrystorm.Options
+	flag.Int64Var(&options.IntervalMs, "interval", 2000, "the timeline's step, in `ms`")
+	budget := flag.Int64("budget", 0, "give every client and service a retry budget of this `percent`")
+	flag.Parse()
+	if flag.NArg() != 1 {
+		fmt.Fprintln(os.Stderr, "usage: preview [-interval MS] [-budget PERCENT] SCENARIO.json")
+		os.Exit(2)
+	}
+	if err := preview(os.Stdout, flag.Arg(0), *budget, options); err != nil {
+		fmt.Fprintln(os.Stderr, "preview:", err)
+		os.Exit(1)
+	}
+}
+
+func preview(out io.Writer, path string, budgetPercent int64, options retrystorm.Options) error {
+	scenario, err := load(path)
+	if err != nil {
+		return err
+	}
+	if budgetPercent != 0 {
+		setBudgets(&scenario, &retrystorm.RetryBudget{Percent: budgetPercent, Burst: 10})
+	}
+	report, err := retrystorm.Simulate(scenario, options)
+	if err != nil {
+		return err
+	}
+	table := tabwriter.NewWriter(out, 0, 0, 2, ' ', 0)
+	printTimeline(table, report)
+	printTotals(table, report)
+	return table.Flush()
+}
+
+func load(path string) (scenario retrystorm.Scenario, err error) {
+	data, err := os.ReadFile(path)
+	if err != nil {
+		return scenario, err
+	}
+	decoder := json.NewDecoder(bytes.NewReader(data))
+	decoder.DisallowUnknownFields()
+	if err := decoder.Decode(&scenario); err != nil {
+		return scenario, fmt.Errorf("%s: %w", path, err)
+	}
+	if _, err := decoder.Token(); !errors.Is(err, io.EOF) {
+		return scenario, fmt.Errorf("%s: there's more after the scenario", path)
+	}
+	return scenario, nil
+}
+
+func setBudgets(scenario *retrystorm.Scenario, budget *retrystorm.RetryBudget) {
+	for i := range scenario.Clients {
+		scenario.Clients[i].RetryBudget = budget
+	}
+	for i := range scenario.Services {
+		scenario.Services[i].RetryBudget = budget
+	}
+}
+
+func printTimeline(out io.Writer, report *retrystorm.Report) {
+	fmt.Fprint(out, "time\trequests that succeeded")
+	for _, service := range report.Services {
+		fmt.Fprintf(out, "\t%s in\tqueue", service.Name)
+	}
+	fmt.Fprintln(out)
+	for _, interval := range report.Timeline {
+		fmt.Fprintf(out, "%gs\t%s", float64(interval.FromMs)/1000, bar(interval.Requests))
+		for _, sample := range interval.Services {
+			fmt.Fprintf(out, "\t%d\t%d", sample.Attempts, sample.Queued)
+		}
+		fmt.Fprintln(out)
+	}
+}
+
+func bar(requests retrystorm.Outcomes) string {
+	if requests.Total == 0 {
+		return "(no requests)"
+	}
+	filled := int(barWidth * requests.Succeeded / requests.Total)
+	return fmt.Sprintf("%s%s %3d%%", strings.Repeat("#", filled), strings.Repeat(".", barWidth-filled),
+		100*requests.Succeeded/requests.Total)
+}
+
+func printTotals(out io.Writer, report *retrystorm.Report) {
+	fmt.Fprintln(out, "\nclient\trequests\tsucceeded\tfailed\ttimed out")
+	for _, client := range report.Clients {
+		requests := client.Requests
+		fmt.Fprintf(out, "%s\t%d\t%d\t%d\t%d\n",
+			client.Name, requests.Total, requests.Succeeded, requests.Failed, requests.TimedOut)
+	}
+	fmt.Fprintln(out, "\nservice\tattempts\trejected\tlate replies\tuseful ms\twasted ms")
+	for _, service := range report.Services {
+		fmt.Fprintf(out, "%s\t%d\t%d\t%d\t%d\t%d\n", service.Name, service.Attempts, service.Rejected,
+			service.LateReplies, service.Useful.WorkMs, service.Wasted.WorkMs)
+	}
+	fmt.Fprintln(out, "\npath\tload\tattempts\tretries")
+	for _, path := range report.Paths {
+		fmt.Fprintf(out, "%s\t%.2fx\t%d\t%d\n",
+			strings.Join(path.Path, " > "), path.Amplification, path.Attempts, path.Retries)
+	}
+}
