@@ -1,0 +1,82 @@
+package retrystorm
+
+import (
+	"errors"
+	"fmt"
+	"math"
+	"testing"
+)
+
+const maxNumber = 1_000_000_000
+
+// One request enters a chain in which each service calls the next by this policy, `width` times at once.
+func chain(length, width int, policy CallPolicy) Scenario {
+	to := func(index int) CallPolicy {
+		policy.Service = fmt.Sprint("s", index)
+		return policy
+	}
+	scenario := Scenario{Clients: []Client{{Name: "users", PerSecond: 1, UntilMs: 1, Call: to(0)}}}
+	for i := 0; i < length; i++ {
+		service := Service{Name: to(i).Service, Workers: maxNumber, ParallelCalls: true}
+		for i+1 < length && len(service.Calls) < width {
+			service.Calls = append(service.Calls, to(i+1))
+		}
+		scenario.Services = append(scenario.Services, service)
+	}
+	return scenario
+}
+
+func TestAMillionRequestsInOneQueue(t *testing.T) {
+	report := simulate(t, Scenario{
+		Services: []Service{{Name: "db", Workers: 1, WorkMs: maxNumber}},
+		Clients: []Client{{
+			Name: "users", PerSecond: 10_000, UntilMs: 100_000, RandomArrivals: true,
+			Call: CallPolicy{Service: "db", TimeoutMs: maxNumber},
+		}},
+	})
+	expect(t, report.Clients[0].Requests, Outcomes{Total: 1_000_000, TimedOut: 1_000_000})
+	expect(t, report.Services[0].Wasted, Work{Jobs: 1_000_000, WorkMs: 1_000_000 * maxNumber})
+}
+
+func TestAChainOfAHundredThousandServices(t *testing.T) {
+	report := simulate(t, chain(100_000, 1, CallPolicy{TimeoutMs: 1}))
+	expect(t, report.Clients[0].Requests, Outcomes{Total: 1, Succeeded: 1})
+	expect(t, report.Services[99_999].Useful.Jobs, 1)
+}
+
+func TestRunawayScenariosAreRefused(t *testing.T) {
+	flood := chain(1, 0, CallPolicy{TimeoutMs: 1})
+	flood.Clients[0].PerSecond, flood.Clients[0].UntilMs = maxNumber, maxNumber
+
+	// These retries take no simulated time at all.
+	spin := chain(1, 0, CallPolicy{TimeoutMs: 1, MaxAttempts: maxNumber})
+	spin.Faults = []Fault{{Service: "s0", UntilMs: 1, ErrorPercent: 100}}
+
+	fanOut := chain(60, 1000, CallPolicy{TimeoutMs: 1})
+	for name, scenario := range map[string]Scenario{"flood": flood, "spin": spin, "fan-out": fanOut} {
+		if _, err := Simulate(scenario, Options{}); !errors.Is(err, ErrTooLarge) {
+			t.Errorf("%s gave %v", name, err)
+		}
+	}
+}
+
+func TestEverySettingAtItsLargest(t *testing.T) {
+	const most = maxNumber
+	queueLimit, budget := int64(most), &RetryBudget{Percent: most, Burst: most}
+	policy := CallPolicy{TimeoutMs: most, MaxAttempts: 100, BackoffMs: most, MaxBackoffMs: most, Jitter: true}
+	scenario := chain(2, 2, policy)
+	scenario.Seed = math.MinInt64
+	scenario.Clients[0].FromMs, scenario.Clients[0].UntilMs = most-1, most
+	scenario.Clients[0].RetryBudget = budget
+	scenario.Faults = []Fault{{Service: "s0", FromMs: most - 1, UntilMs: most, DelayMs: most}}
+	for i := range scenario.Services {
+		service := &scenario.Services[i]
+		service.WorkMs, service.WorkSpreadMs, service.QueueLimit, service.RetryBudget = most, most, &queueLimit, budget
+	}
+	report, err := Simulate(scenario, Options{MaxAttempts: most, TopPaths: most, IntervalMs: most, MaxSamples: most})
+	if err != nil {
+		t.Fatal(err)
+	}
+	expect(t, report.Clients[0].Requests, Outcomes{Total: 1, TimedOut: 1})
+	expect(t, report.Paths[0].Amplification, 100*2*100)
+}
