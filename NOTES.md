@@ -17,3 +17,24 @@
 4. Work goes on after its requester has given up, and all work is counted once, as useful or wasted.
 5. A service never runs more jobs than it has workers, or queues more than its limit.
 6. The same scenario always gives the same preview, and never a part of one.
+
+## Other rules
+- Time is in whole milliseconds. The network takes none, and a job may take none.
+- Within a millisecond, faults begin and end first. Then come timeouts, replies, the ends of work and
+  new attempts, in that order, each kind with the earliest made first. So a reply at the deadline is
+  late, and a worker that's just been freed can take an attempt that arrives at the same time.
+- Queues are first in, first out. A full one rejects a new attempt at once, as a failure.
+- Nothing is ever canceled. An abandoned job keeps its place in the queue, runs, and makes and retries
+  its calls. The run goes on until all such work is done, and the totals include it, though the
+  timeline ends when the last client stops.
+- Failures, rejections and timeouts are all retried, and the last attempt decides a call's outcome. A
+  job whose child call timed out replies with a failure.
+- The budget is asked, and charged, when an attempt fails, before the backoff. If it refuses, the call
+  ends then. A burst of 0 allows no retries, whatever the percentage.
+- A fault affects a job according to when it gets a worker, and for the whole of its own work.
+- A path is a list of names, so two calls from one service to another count as one path with twice
+  the load. Of two paths that multiply the load equally, the one with more attempts comes first.
+- A change of timeouts, retries or workers leaves the original requests' times as they were.
+- A scenario is refused if its services call each other in a cycle, if two services or clients share
+  a name, or if the delays of one service's faults add up to over 1,000,000,000 ms. That's also the
+  largest number that any setting but the seed can have, so that no sum overflows.

@@ -67,7 +67,7 @@ type CallPolicy struct {
 }
 
 // A RetryBudget earns Percent hundredths of a retry for each first attempt. It starts with Burst
-// retries, and never holds more.
+// retries, and never holds more, so a Burst of 0 allows no retries at all.
 type RetryBudget struct {
 	Percent int64 `json:"percent"`
 	Burst   int64 `json:"burst"`
