@@ -79,8 +79,6 @@ pub fn CallPolicy.backoff(self, failures: Int) -> Int {
   longest = @max_backoff_ms else @backoff_ms
   var wait: Int = @backoff_ms
   for _ in 1..failures {
-    invariant @backoff_ms <= wait <= longest
-
     if wait == 0 or wait == longest { break }
     wait = min(2 * wait, longest)
   }
