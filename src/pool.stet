@@ -25,8 +25,11 @@ pub fn Pool.new(workers: Size, queue_limit: Size?) -> Pool<Job> {
 
 pub fn Pool.admit(edit self, job: Job) -> Admission {
   claim (result is :rejected) == (old @busy == @workers and @queue_limit == old @queue.size)
+  claim (result is :started) == (old @busy < @workers)
   claim @busy == old @busy + Int(result is :started)
-  claim @queue.size == old @queue.size + Int(result is :queued)
+
+  // A job that has to wait goes to the back, and the others keep their places.
+  claim identical(@queue.items(), old @queue.items() + if result is :queued { [job] } else { [] })
 
   if @busy < @workers {
     @busy += 1
@@ -41,9 +44,11 @@ pub fn Pool.admit(edit self, job: Job) -> Admission {
 // Frees a worker, and returns the job that it takes up next.
 pub fn Pool.release(edit self) -> Job? {
   require @busy > 0
-  claim identical(result, (old @queue).first())
   claim @busy == old @busy - Int(result is none)
-  claim @queue.size == old @queue.size - Int(result is not none)
+
+  // That's the one at the front, and the others keep their places.
+  claim identical(result, (old @queue).first())
+  claim identical(@queue.items(), (old @queue.items())[Int(result is not none)..])
 
   if @queue.is_empty() { @busy -= 1 }
   @queue.pop_front()
