@@ -62,17 +62,47 @@ test "every request ends once, and only a good reply before its timeout makes it
   }
 }
 
+// When a sender's balance changed, and by how many hundredths. A retry is charged when the attempt
+// before it fails. The history doesn't give the order within a millisecond, so charges come first,
+// which is the order in which the burst cuts off least.
+fn balance_changes(plan: Plan, history: History, sender: Int, percent: Int) -> List<(Int, Int)> {
+  var changes = List<(Int, Int)>()
+  for _, attempts in history.attempts.group_by(attempt => Int(attempt.call)) {
+    link = link_of(plan, history, attempts[0])
+    if link.sender != sender { continue }
+    changes.push((attempts[0].sent_ms, percent))
+    for failed in attempts[..attempts.size - 1] {
+      changes.push((min(failed.replied_ms, failed.sent_ms + link.policy.timeout_ms), -100))
+    }
+  }
+
+  changes.sorted()
+}
+
 test "at no point has a sender retried more than its budget allows" (seed: Int) {
   plan = any_plan(seed)
   history = run(plan)
   allowances = plan.scenario.services.map(service => service.retry_budget)
     + plan.scenario.clients.map(client => client.retry_budget)
+
+  // No retry is sent before it has been earned.
   var balances = allowances.map(allowance => 100 * (allowance?.burst else 0))
   for attempt in history.attempts {
     sender = link_of(plan, history, attempt).sender
     allowance = allowances[sender] else continue
     balances[sender] += if attempt.number == 1 { allowance.percent } else { -100 }
     expect balances[sender] >= 0
+  }
+
+  // Nor is one paid for with earnings that the burst had no room for.
+  for sender, allowance in allowances {
+    allowed = allowance else continue
+    var balance = 100 * allowed.burst
+    changes = balance_changes(plan, history, sender, allowed.percent)
+    for millisecond in changes.chunks_by(((at_ms, _)) => at_ms) {
+      for (_, change) in millisecond { balance = min(balance + change, 100 * allowed.burst) }
+      expect balance >= 0
+    }
   }
 }
 
