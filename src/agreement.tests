@@ -8,7 +8,7 @@ import ./options { Options }
 import ./outcomes { Outcomes }
 import ./plan { Plan }
 import ./report { Report, Retries, ServiceReport, Work }
-import ./scenario { CallPolicy, Client, Fault, Scenario, Service }
+import ./scenario { CallPolicy, Client, Fault, Positive, Scenario, Service }
 import ./timeline { Sample }
 
 fn any_policy(edit rng: Rng, service: Int) -> CallPolicy {
@@ -31,7 +31,7 @@ fn any_budget(edit rng: Rng) -> Allowance? {
 }
 
 // A service calls only later ones, so there's no cycle.
-pub fn any_scenario(edit rng: Rng) -> Scenario {
+fn any_scenario(edit rng: Rng) -> Scenario {
   count = rng.between(1, 4)
   var scenario = Scenario {}
   for index in 0..count {
@@ -74,6 +74,23 @@ pub fn any_scenario(edit rng: Rng) -> Scenario {
     })
   }
 
+  scenario
+}
+
+pub fn any_random_scenario(edit rng: Rng, seed: Int) -> Scenario {
+  var scenario = any_scenario(edit rng)
+  scenario.seed = seed
+  for edit service in scenario.services {
+    service.work_spread_ms = rng.below(6)
+    for edit call in service.calls { call.jitter = rng.chance(0.5) }
+  }
+
+  for edit client in scenario.clients {
+    client.random_arrivals = rng.chance(0.5)
+    client.call.jitter = rng.chance(0.5)
+  }
+
+  for edit fault in scenario.faults { fault.error_percent = rng.below(101) }
   scenario
 }
 
@@ -152,14 +169,22 @@ fn expect_timeline(report: Report, world: World, width: Int) {
   }
 }
 
-test "the report is the model's" (seed: Int) {
-  var rng = random.new(seed)
-  scenario = any_scenario(edit rng)
-  options = Options { top_paths: 1000, interval_ms: rng.between(1, 7) }
+fn expect_agreement(scenario: Scenario, interval_ms: Positive) {
+  options = Options { top_paths: 1000, interval_ms }
   plan = Plan(scenario)
   report = Report(plan, engine.run(plan, options.max_attempts), options)
   world = model.play(scenario, 40)
   expect_totals(report, world)
   expect_paths(report, world)
   expect_timeline(report, world, options.interval_ms)
+}
+
+test "the report is the model's" (seed: Int) {
+  var rng = random.new(seed)
+  expect_agreement(any_scenario(edit rng), rng.between(1, 7))
+}
+
+test "the report is the model's with random settings too" (seed: Int) {
+  var rng = random.new(seed)
+  expect_agreement(any_random_scenario(edit rng, seed), rng.between(1, 7))
 }

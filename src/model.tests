@@ -1,7 +1,8 @@
 // A slow, plain simulation to compare the real one with. It visits every millisecond, searches its
-// lists for whatever is due, and calls nothing of the library's. It has no randomness, so a fault's
-// error_percent has to be 0 or 100.
+// lists for whatever is due, and calls nothing of the library's. It draws the same random numbers
+// in the same order, so that the two can be compared exactly. chance.tests checks what they mean.
 
+import random { Rng }
 import ./budget { Allowance }
 import ./scenario { CallPolicy, Scenario, Service }
 
@@ -44,6 +45,7 @@ pub data World {
   requests: List<Request> = [],
   jobs: List<Job> = [],
   wallets: Map<Text, Wallet> = Map(),
+  dice: Map<Text, Rng> = Map(),
   // The length of each service's queue at the end of each millisecond.
   queues: List<List<Int>> = [],
 }
@@ -55,17 +57,18 @@ fn Request.sender(self) -> Str { @path[@path.size - 2] }
 // Runs until no work is left, and for at least this long.
 pub fn play(scenario: Scenario, until_ms: Int) -> World {
   var world = World { scenario }
-  for service in scenario.services { world.add_wallet(service.name, service.retry_budget) }
+  for service in scenario.services { world.add_sender(service.name, service.retry_budget) }
   for client in scenario.clients {
-    world.add_wallet(client.name, client.retry_budget)
+    world.add_sender(client.name, client.retry_budget)
     var made = 0
     while made * 1000 < (client.until_ms - client.from_ms) * client.per_second {
-      world.add_request(
-        [client.name],
-        client.call,
-        none,
-        client.from_ms + made * 1000 / client.per_second,
-      )
+      at = if client.random_arrivals {
+        world.dice[client.name].between(client.from_ms, client.until_ms - 1)
+      } else {
+        client.from_ms + made * 1000 / client.per_second
+      }
+
+      world.add_request([client.name], client.call, none, at)
       made += 1
     }
   }
@@ -83,8 +86,10 @@ fn World.is_over(self) -> Bool {
   @requests.all(request => request.outcome != "") and @jobs.all(job => job.phase is :done)
 }
 
-fn World.add_wallet(edit self, name: Str, allowance: Allowance?) {
+fn World.add_sender(edit self, name: Str, allowance: Allowance?) {
   @wallets[name] = Wallet { allowance, hundredths: 100 * (allowance?.burst else 0) }
+  stream = random.stream(@scenario.seed, @dice.size)
+  @dice[name] = stream
 }
 
 fn World.add_request(edit self, take path: List<Text>, policy: CallPolicy, parent: Int?, at: Int) {
@@ -159,8 +164,10 @@ fn World.fill_workers(edit self, service: Service) {
     faults = @scenario.faults.filter(
       fault => fault.service == service.name and fault.from_ms <= @now < fault.until_ms
     )
-    work_ms = service.work_ms + faults.sum(fault => Int(fault.delay_ms))
-    is_ok = faults.all(fault => fault.error_percent == 0)
+    edit rng = @dice[service.name]
+    is_ok = rng.between(1, 100) > faults.sum(fault => Int(fault.error_percent))
+    work_ms = rng.between(service.work_ms, service.work_ms + service.work_spread_ms)
+      + faults.sum(fault => Int(fault.delay_ms))
     @jobs[id] = Job { ..@jobs[id], phase: :working, started: @now, work_ms, is_ok }
   }
 }
@@ -176,7 +183,9 @@ fn World.hear(edit self, id: Int, outcome: Str) {
     if wallet.allowance is none or wallet.hundredths >= 100 {
       wallet.hundredths -= 100
       doubled = policy.backoff_ms * Int(2).pow(request.tries - 1)
-      @requests[at].send_at = @now + min(doubled, policy.max_backoff_ms else policy.backoff_ms)
+      var wait = min(doubled, policy.max_backoff_ms else policy.backoff_ms)
+      if policy.jitter { wait = @dice[request.sender()].below(wait + 1) }
+      @requests[at].send_at = @now + wait
       return
     }
 

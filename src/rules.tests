@@ -1,7 +1,7 @@
-// Checks the rules in NOTES.md on whole runs, with all of the randomness that the model leaves out.
+// Checks the rules in NOTES.md on whole runs, with all of the random settings.
 
 import random
-import ./agreement { any_scenario }
+import ./agreement { any_random_scenario }
 import ./engine
 import ./history { Attempt, History }
 import ./options { Options }
@@ -10,20 +10,7 @@ import ./report { Report }
 
 fn any_plan(seed: Int) -> Plan {
   var rng = random.new(seed)
-  var scenario = any_scenario(edit rng)
-  scenario.seed = seed
-  for edit service in scenario.services {
-    service.work_spread_ms = rng.below(6)
-    for edit call in service.calls { call.jitter = rng.chance(0.5) }
-  }
-
-  for edit client in scenario.clients {
-    client.random_arrivals = rng.chance(0.5)
-    client.call.jitter = rng.chance(0.5)
-  }
-
-  for edit fault in scenario.faults { fault.error_percent = rng.below(101) }
-  Plan(scenario)
+  Plan(any_random_scenario(edit rng, seed))
 }
 
 fn run(plan: Plan) -> History { engine.run(plan, 1_000_000) }
