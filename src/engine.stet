@@ -1,5 +1,7 @@
 // Advances every request and its child calls, one event at a time, until no work is left.
 
+part proofs/ending
+
 import random
 import ./budget { Budget }
 import ./call { Call, Step }
@@ -58,8 +60,15 @@ type Engine {
   events: Heap<Event> = Heap(),
   now: Int = 0,
 }
+  // No step loses track of a call, so when the events run out, every call has ended.
+  claim every method { @keeps_track_since(old self) }
 
 pub fn run(plan: Plan, max_attempts: Positive) -> History fails TooManyAttempts {
+  // Every original request ends, and so does every child call.
+  claim if succeeds {
+    every record in result.calls { record.call.state is :ended(_) }
+  }
+
   services = plan.scenario.services
   budgets = services.map(service => Budget(service.retry_budget))
     + plan.scenario.clients.map(client => Budget(client.retry_budget))
@@ -74,12 +83,16 @@ pub fn run(plan: Plan, max_attempts: Positive) -> History fails TooManyAttempts 
   }
 
   for index, fault in plan.scenario.faults {
+    invariant engine.history.calls.is_empty()
+
     engine.schedule(fault.from_ms, :begin_fault(index))
     engine.schedule(fault.until_ms, :end_fault(index))
   }
 
   engine.open_requests()
   while engine.events.pop(is_sooner) is some(event) {
+    invariant every id in 0..engine.history.calls.size { engine.is_tracked(id) }
+
     engine.now = event.at_ms
     engine.perform(event.action)
   }
@@ -88,6 +101,12 @@ pub fn run(plan: Plan, max_attempts: Positive) -> History fails TooManyAttempts 
 }
 
 fn Engine.perform(edit self, action: Action) {
+  claim if succeeds {
+    every id in 0..(old @history.calls.size) {
+      if (old self).waits_for(id, action) { @is_tracked(id) }
+    }
+  }
+
   match action {
     :begin_fault(index) => @apply_fault(index, 1)
     :end_fault(index) => @apply_fault(index, -1)
