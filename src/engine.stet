@@ -64,6 +64,8 @@ type Engine {
   claim every method { @keeps_track_since(old self) }
 
 pub fn run(plan: Plan, max_attempts: Positive) -> History fails TooManyAttempts {
+  claim terminates
+
   // Every original request ends, and so does every child call.
   claim if succeeds {
     every record in result.calls { record.call.state is :ended(_) }
@@ -92,6 +94,7 @@ pub fn run(plan: Plan, max_attempts: Positive) -> History fails TooManyAttempts 
   engine.open_requests()
   while engine.events.pop(is_sooner) is some(event) {
     invariant every id in 0..engine.history.calls.size { engine.is_tracked(id) }
+    decreases engine.events_left()
 
     engine.now = event.at_ms
     engine.perform(event.action)
@@ -101,6 +104,7 @@ pub fn run(plan: Plan, max_attempts: Positive) -> History fails TooManyAttempts 
 }
 
 fn Engine.perform(edit self, action: Action) {
+  claim if succeeds { @events_left() < (old self).events_left() + action.weight() }
   claim if succeeds {
     every id in 0..(old @history.calls.size) {
       if (old self).waits_for(id, action) { @is_tracked(id) }
@@ -141,6 +145,8 @@ fn Engine.open_requests(edit self) {
 }
 
 fn Engine.open_call(edit self, link: LinkId, parent: AttemptId?, opened_ms: Int) {
+  claim @events_left() <= (old self).events_left()
+
   // Each call will make at least one attempt, so this only refuses sooner what `send` would.
   if @history.calls.size >= @max_attempts { fail TooManyAttempts { limit: @max_attempts } }
 
@@ -150,6 +156,8 @@ fn Engine.open_call(edit self, link: LinkId, parent: AttemptId?, opened_ms: Int)
 }
 
 fn Engine.send(edit self, id: CallId) {
+  claim @events_left() <= (old self).events_left()
+
   if @history.attempts.size >= @max_attempts { fail TooManyAttempts { limit: @max_attempts } }
 
   link = @plan.links[@history.calls[id].link]
@@ -187,6 +195,10 @@ fn Engine.deliver_reply(edit self, id: AttemptId) {
 }
 
 fn Engine.follow(edit self, id: CallId, step: Step) {
+  claim if succeeds {
+    @events_left() <= (old self).events_left() + Int(step != :ignore)
+  }
+
   record = @history.calls[id]
   match step {
     :ignore => {}
@@ -214,6 +226,8 @@ fn Engine.apply_fault(edit self, index: Size, sign: Int) {
 }
 
 fn Engine.admit(edit self, id: AttemptId, service: Size) {
+  claim @events_left() <= (old self).events_left() + 2
+
   match @stations[service].pool.admit(id) {
     :started => @start_job(id, service)
     :queued => {}
@@ -226,6 +240,8 @@ fn Engine.admit(edit self, id: AttemptId, service: Size) {
 }
 
 fn Engine.start_job(edit self, id: AttemptId, service: Size) {
+  claim @events_left() <= (old self).events_left() + 2
+
   @history.attempts[id].started_ms = @now
   @history.attempts[id].is_ok = @dice[service].below(100) >= @stations[service].error_percent
   settings = @plan.scenario.services[service]
@@ -247,6 +263,8 @@ fn Engine.end_child(edit self, id: AttemptId, is_ok: Bool) {
 
 // Makes a job's next calls, or ends the job if it has failed or has none left.
 fn Engine.advance_job(edit self, id: AttemptId) {
+  claim if succeeds { @events_left() <= (old self).events_left() + 1 }
+
   service = @service_of(id)
   made = @history.attempts[id].calls_made
   total = @plan.links_from[service].size
@@ -258,6 +276,8 @@ fn Engine.advance_job(edit self, id: AttemptId) {
 }
 
 fn Engine.end_job(edit self, id: AttemptId, service: Size) {
+  claim @events_left() <= (old self).events_left() + 1
+
   @history.attempts[id].replied_ms = @now
   @schedule(@now, :reply(id))
   if @stations[service].pool.release() is some(next) { @start_job(next, service) }

@@ -25,3 +25,19 @@ spec fn Engine.keeps_track_since(self, was: Engine) -> Bool {
     if id >= was.history.calls.size or was.is_tracked(id) { @is_tracked(id) }
   }
 }
+
+// The events that an action can lead to, counting itself, before they run into one of the limits
+// that `events_left` counts. The end of a job's work can lead to its reply.
+spec fn Action.weight(self) -> Int {
+  if self is :end_work(_) { 2 } else { 1 }
+}
+
+// The most events that can still happen. A call that's opened adds its `send`, and an attempt adds
+// its timer, the end of its work, its reply, and the retry or the parent's reply that follows.
+spec fn Engine.events_left(self) -> Int {
+  @events.items().sum(event => event.action.weight())
+    + 2 * @stations.sum(station => station.pool.queue.size)
+    + @history.calls.count(record => record.call.state is :waiting(_))
+    + max(@max_attempts - @history.calls.size, 0)
+    + 4 * max(@max_attempts - @history.attempts.size, 0)
+}
