@@ -35,12 +35,41 @@ pub type Plan {
   // The node of each of the scenario's faults.
   pub readonly fault_targets: List<Size>,
 }
+  claim is_wired(@scenario, @links, @links_from)
+
+// Whether the links say what the scenario does.
+spec fn is_wired(scenario: Scenario, links: [Link], links_from: [List<LinkId>]) -> Bool {
+  // A link leads to the service that its policy names.
+  leads_right = every link in links {
+    link.sender < scenario.node_count()
+      and scenario.services.get(link.target) is some(service)
+      and service.name == link.policy.service
+  }
+
+  // A node's links have it as their sender, and its policies, in order.
+  leads_right and links_from.size == scenario.node_count() and every node, ids in links_from {
+    every at, id in ids {
+      links.get(Int(id)) is some(link)
+        and link.sender == node
+        and scenario.policies_of(node).get(at) == link.policy
+    }
+  }
+}
 
 pub fn Plan.new(take scenario: Scenario) -> Plan fails Problem {
+  claim if succeeds { result.scenario == old scenario }
+
+  // No call is left out.
+  claim if succeeds {
+    every node, ids in result.links_from { ids.size == result.scenario.policies_of(node).size }
+  }
+
   names: List<Text> =
     scenario.services.map(service => service.name) + scenario.clients.map(client => client.name)
   var nodes = Map<Text, Size>()
   for node, name in names {
+    invariant every known, at in nodes { names.get(at) == known }
+
     if nodes.has(name) { fail :repeated_name(name) }
     nodes[name] = node
   }
@@ -50,8 +79,21 @@ pub fn Plan.new(take scenario: Scenario) -> Plan fails Problem {
   fault_targets = scenario.faults.map(fault => find_service(scenario, nodes, fault.service))
   links_from = List.filled(names.size, List<LinkId>())
   var plan = Plan { scenario, links: [], names, links_from, fault_targets }
+  prove every node, outgoing in policies { outgoing == plan.scenario.policies_of(node) }
   for sender, outgoing in policies {
-    for policy in outgoing {
+    invariant plan.scenario == old scenario and is_wired(plan.scenario, plan.links, plan.links_from)
+    invariant every node, ids in plan.links_from {
+      ids.size == if node < sender { policies[node].size } else { 0 }
+    }
+
+    for at, policy in outgoing {
+      invariant plan.scenario == old scenario
+        and is_wired(plan.scenario, plan.links, plan.links_from)
+      invariant every node, ids in plan.links_from {
+        ids.size
+          == if node < sender { policies[node].size } else if node == sender { at } else { 0 }
+      }
+
       target = find_service(plan.scenario, nodes, policy.service)
       plan.links.push(Link { sender, target, policy })
       plan.links_from[sender].push(LinkId.at(plan.links, plan.links.size - 1))
@@ -85,6 +127,14 @@ pub fn Plan.client_node(self, client: Int) -> Int { @scenario.services.size + cl
 pub fn Plan.client_at(self, node: Int) -> Size { node - @scenario.services.size }
 
 fn find_service(scenario: Scenario, nodes: Map<Text, Size>, name: Str) -> Size fails Problem {
+  proved require every known, node in nodes {
+    if scenario.services.get(node) is some(service) { service.name == known }
+  }
+
+  claim if succeeds {
+    scenario.services.get(result) is some(service) and service.name == name
+  }
+
   if nodes.get(name) is some(node) and node < scenario.services.size { return node }
   fail :unknown_service(name)
 }

@@ -69,6 +69,15 @@ pub data Fault {
   error_percent: Percent = 0,
 } where from_ms <= until_ms, "until_ms can't be before from_ms"
 
+// Claims speak of the services and the clients as nodes: the services in order, and then the
+// clients.
+pub spec fn Scenario.node_count(self) -> Int { @services.size + @clients.size }
+
+pub spec fn Scenario.policies_of(self, node: Int) -> [CallPolicy] {
+  if @services.get(node) is some(service) { return service.calls }
+  if @clients.get(node - @services.size) is some(client) { [client.call] } else { [] }
+}
+
 // How many requests a client makes: those that fit in its time, if they're evenly spaced.
 pub fn Client.request_count(self) -> Int { ((@until_ms - @from_ms) * @per_second).ceil_div(1000) }
 
