@@ -41,6 +41,9 @@ pub spec fn Call.is_over(self, attempt: Int) -> Bool {
   attempt < @sent or (attempt == @sent and @state is not :waiting(_))
 }
 
+// The retries that have been allowed, of which the last may still be due.
+pub spec fn Call.retries(self) -> Int { max(@sent + Int(@state is :due) - 1, 0) }
+
 // The step that has to follow when the awaited attempt has this outcome.
 spec fn Call.step_after(self, outcome: Outcome, budget: Budget) -> Step {
   if outcome != :success and @sent < @limit and budget.allows_retry() {

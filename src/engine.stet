@@ -60,6 +60,9 @@ type Engine {
   events: Heap<Event> = Heap(),
   now: Int = 0,
 }
+  claim @history.has_true_senders(@plan)
+  claim @history.keeps_attempt_limits(@plan)
+  claim @history.charges_senders(@plan)
   // No step loses track of a call, so when the events run out, every call has ended.
   claim every method { @keeps_track_since(old self) }
 
@@ -69,6 +72,23 @@ pub fn run(plan: Plan, max_attempts: Positive) -> History fails TooManyAttempts 
   // Every original request ends, and so does every child call.
   claim if succeeds {
     every record in result.calls { record.call.state is :ended(_) }
+  }
+
+  // A retry needs its policy's attempt limit, and is paid for by the budget of its own sender.
+  claim if succeeds {
+    result.keeps_attempt_limits(plan)
+      and result.has_true_senders(plan)
+      and result.charges_senders(plan)
+  }
+
+  // However badly things go, nobody adds more load by retrying than the scenario lets them.
+  claim if succeeds {
+    every node in 0..plan.scenario.node_count() {
+      if plan.scenario.allowance_of(node) is some(allowed) {
+        100 * result.retries_by(plan, node)
+          <= 100 * allowed.burst + allowed.percent * result.first_attempts_by(plan, node)
+      }
+    }
   }
 
   services = plan.scenario.services
@@ -145,6 +165,13 @@ fn Engine.open_requests(edit self) {
 }
 
 fn Engine.open_call(edit self, link: LinkId, parent: AttemptId?, opened_ms: Int) {
+  proved require @plan.links.get(Int(link)) is some(taken)
+    and if parent is some(job) {
+      taken.sender == @history.target_of(@plan, Int(job))
+    } else {
+      taken.sender >= @plan.scenario.services.size
+    }
+
   claim @events_left() <= (old self).events_left()
 
   // Each call will make at least one attempt, so this only refuses sooner what `send` would.

@@ -2,7 +2,7 @@
 
 import ./budget { Budget }
 import ./call { Call }
-import ./plan { LinkId }
+import ./plan { LinkId, Plan }
 
 pub type CallId = index of History.calls
 pub type AttemptId = index of History.attempts
@@ -41,3 +41,57 @@ pub data Attempt {
 }
 
 pub fn Attempt.work_ms(self) -> Int { @worked_ms - @started_ms }
+
+// The rest is the terms in which claims speak of a run.
+
+// The node that makes a call, or -1 for a link that the plan doesn't have.
+pub spec fn CallRecord.sender(self, plan: Plan) -> Int {
+  if plan.links.get(Int(@link)) is some(link) { link.sender } else { -1 }
+}
+
+// The node that an attempt went to, or -1 if it isn't on record.
+pub spec fn History.target_of(self, plan: Plan, id: Int) -> Int {
+  attempt = @attempts.get(id) else return -1
+  record = @calls.get(Int(attempt.call)) else return -1
+  if plan.links.get(Int(record.link)) is some(link) { link.target } else { -1 }
+}
+
+// A child call's sender is the service that runs the job which made it, and that of an original
+// request is a client.
+pub spec fn History.has_true_senders(self, plan: Plan) -> Bool {
+  every record in @calls {
+    record.sender(plan) >= 0
+      and if record.parent is some(parent) {
+        record.sender(plan) == @target_of(plan, Int(parent))
+      } else {
+        record.sender(plan) >= plan.scenario.services.size
+      }
+  }
+}
+
+// Each call has counted all of its attempts, and they're within the limit of its policy.
+pub spec fn History.keeps_attempt_limits(self, plan: Plan) -> Bool {
+  (every attempt in @attempts { Int(attempt.call) < @calls.size }) and every id, record in @calls {
+    @attempts.count(attempt => Int(attempt.call) == id) == record.call.sent
+      and plan.links.get(Int(record.link)) is some(link)
+      and record.call.limit == link.policy.max_attempts
+  }
+}
+
+pub spec fn History.first_attempts_by(self, plan: Plan, node: Int) -> Int {
+  @calls.count(record => record.sender(plan) == node and record.call.sent > 0)
+}
+
+pub spec fn History.retries_by(self, plan: Plan, node: Int) -> Int {
+  @calls.sum(record => if record.sender(plan) == node { record.call.retries() } else { 0 })
+}
+
+// Each node's budget has that node's allowance. It has earned from just that node's first attempts,
+// and has paid for just its retries.
+pub spec fn History.charges_senders(self, plan: Plan) -> Bool {
+  @budgets.size == plan.scenario.node_count() and every node, budget in @budgets {
+    budget.allowance == plan.scenario.allowance_of(node)
+      and budget.first_attempts == @first_attempts_by(plan, node)
+      and budget.retries == @retries_by(plan, node)
+  }
+}

@@ -78,6 +78,11 @@ pub spec fn Scenario.policies_of(self, node: Int) -> [CallPolicy] {
   if @clients.get(node - @services.size) is some(client) { [client.call] } else { [] }
 }
 
+pub spec fn Scenario.allowance_of(self, node: Int) -> Allowance? {
+  if @services.get(node) is some(service) { return service.retry_budget }
+  (try @clients.get(node - @services.size)).retry_budget
+}
+
 // How many requests a client makes: those that fit in its time, if they're evenly spaced.
 pub fn Client.request_count(self) -> Int { ((@until_ms - @from_ms) * @per_second).ceil_div(1000) }
 
