@@ -1,6 +1,6 @@
 // Advances every request and its child calls, one event at a time, until no work is left.
 
-part proofs/ending
+part proofs/ending, proofs/lateness
 
 import random
 import ./budget { Budget }
@@ -63,6 +63,11 @@ type Engine {
   claim @history.has_true_senders(@plan)
   claim @history.keeps_attempt_limits(@plan)
   claim @history.charges_senders(@plan)
+  claim @has_true_deadlines()
+  // An outcome is final, and an attempt that's over is never awaited again.
+  claim every method { @keeps_outcomes_since(old self) }
+  claim every method { @revives_nothing_since(old self) }
+  claim every method except [perform, deliver_reply] { @succeeded_only_by(none, old self) }
   // No step loses track of a call, so when the events run out, every call has ended.
   claim every method { @keeps_track_since(old self) }
 
@@ -131,6 +136,9 @@ fn Engine.perform(edit self, action: Action) {
     }
   }
 
+  // A good reply in time makes its call a success, and nothing else does.
+  claim if succeeds { @succeeded_only_by(action, old self) }
+
   match action {
     :begin_fault(index) => @apply_fault(index, 1)
     :end_fault(index) => @apply_fault(index, -1)
@@ -183,6 +191,7 @@ fn Engine.open_call(edit self, link: LinkId, parent: AttemptId?, opened_ms: Int)
 }
 
 fn Engine.send(edit self, id: CallId) {
+  claim if succeeds { @is_tracked(Int(id)) }
   claim @events_left() <= (old self).events_left()
 
   if @history.attempts.size >= @max_attempts { fail TooManyAttempts { limit: @max_attempts } }
@@ -206,6 +215,9 @@ fn Engine.send(edit self, id: CallId) {
 
 // The service isn't told, so the attempt's job keeps its worker or its place in the queue.
 fn Engine.time_out(edit self, id: AttemptId) {
+  claim not @is_awaited(Int(id))
+  claim if succeeds { @events_left() <= (old self).events_left() }
+
   attempt = @history.attempts[id]
   sender = @link_of(attempt.call).sender
   step = @history.calls[attempt.call].call.time_out(attempt.number, edit @history.budgets[sender])
@@ -213,6 +225,19 @@ fn Engine.time_out(edit self, id: AttemptId) {
 }
 
 fn Engine.deliver_reply(edit self, id: AttemptId) {
+  // A reply to an attempt that's over, or whose time is up, is noted as late and does nothing else.
+  claim if (old self).is_late(Int(id)) {
+    succeeds
+      and not @history.attempts[id].was_in_time
+      and @history.calls == old @history.calls
+      and @history.budgets == old @history.budgets
+      and identical(@events, old @events)
+      and identical(@stations, old @stations)
+  }
+
+  claim @succeeded_only_by(:reply(id), old self)
+  claim if succeeds { @events_left() <= (old self).events_left() }
+
   attempt = @history.attempts[id]
   sender = @link_of(attempt.call).sender
   edit call = @history.calls[attempt.call].call

@@ -35,6 +35,8 @@ spec fn Action.weight(self) -> Int {
 // The most events that can still happen. A call that's opened adds its `send`, and an attempt adds
 // its timer, the end of its work, its reply, and the retry or the parent's reply that follows.
 spec fn Engine.events_left(self) -> Int {
+  claim result >= 0
+
   @events.items().sum(event => event.action.weight())
     + 2 * @stations.sum(station => station.pool.queue.size)
     + @history.calls.count(record => record.call.state is :waiting(_))
