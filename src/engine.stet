@@ -68,11 +68,19 @@ type Engine {
   claim every method { @keeps_outcomes_since(old self) }
   claim every method { @revives_nothing_since(old self) }
   claim every method except [perform, deliver_reply] { @succeeded_only_by(none, old self) }
+  claim every method except [open_requests, open_call] { @has_same_requests(old self) }
   // No step loses track of a call, so when the events run out, every call has ended.
   claim every method { @keeps_track_since(old self) }
 
 pub fn run(plan: Plan, max_attempts: Positive) -> History fails TooManyAttempts {
   claim terminates
+
+  // Each client makes just the requests that the scenario says.
+  claim if succeeds {
+    every index, client in plan.scenario.clients {
+      result.requests_by(plan, plan.scenario.services.size + index) == client.request_count()
+    }
+  }
 
   // Every original request ends, and so does every child call.
   claim if succeeds {
@@ -119,6 +127,7 @@ pub fn run(plan: Plan, max_attempts: Positive) -> History fails TooManyAttempts 
   engine.open_requests()
   while engine.events.pop(is_sooner) is some(event) {
     invariant every id in 0..engine.history.calls.size { engine.is_tracked(id) }
+    invariant engine.has_opened(plan.scenario.clients.size)
     decreases engine.events_left()
 
     engine.now = event.at_ms
@@ -158,9 +167,21 @@ fn Engine.link_of(self, id: CallId) -> read Link { @plan.links[@history.calls[id
 // The sender's side.
 
 fn Engine.open_requests(edit self) {
+  proved require @history.calls.is_empty()
+  claim if succeeds { @has_opened(@plan.scenario.clients.size) }
+
   for index, client in @plan.scenario.clients {
+    invariant @has_opened(index)
+
     node = @plan.client_node(index)
+    spec before = self
     for request in 0..client.request_count() {
+      invariant every other: Int {
+        @history.requests_by(@plan, other)
+          == before.history.requests_by(before.plan, other)
+            + if other == node { request } else { 0 }
+      }
+
       offset_ms = if client.random_arrivals {
         @dice[node].below(client.until_ms - client.from_ms)
       } else {

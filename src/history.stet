@@ -78,6 +78,10 @@ pub spec fn History.keeps_attempt_limits(self, plan: Plan) -> Bool {
   }
 }
 
+pub spec fn History.requests_by(self, plan: Plan, node: Int) -> Int {
+  @calls.count(record => record.parent is none and record.sender(plan) == node)
+}
+
 pub spec fn History.first_attempts_by(self, plan: Plan, node: Int) -> Int {
   @calls.count(record => record.sender(plan) == node and record.call.sent > 0)
 }

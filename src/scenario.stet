@@ -84,7 +84,11 @@ pub spec fn Scenario.allowance_of(self, node: Int) -> Allowance? {
 }
 
 // How many requests a client makes: those that fit in its time, if they're evenly spaced.
-pub fn Client.request_count(self) -> Int { ((@until_ms - @from_ms) * @per_second).ceil_div(1000) }
+pub fn Client.request_count(self) -> Int {
+  claim 1000 * (result - 1) < (@until_ms - @from_ms) * @per_second <= 1000 * result
+
+  ((@until_ms - @from_ms) * @per_second).ceil_div(1000)
+}
 
 // The wait before a retry, after `failures` attempts have failed or timed out.
 pub fn CallPolicy.backoff(self, failures: Int) -> Int {

@@ -43,3 +43,17 @@ spec fn Engine.events_left(self) -> Int {
     + max(@max_attempts - @history.calls.size, 0)
     + 4 * max(@max_attempts - @history.attempts.size, 0)
 }
+
+spec fn Engine.has_same_requests(self, was: Engine) -> Bool {
+  every node: Int {
+    @history.requests_by(@plan, node) == was.history.requests_by(was.plan, node)
+  }
+}
+
+// Whether each of the first few clients has made all of its requests, and the others none.
+spec fn Engine.has_opened(self, client_count: Int) -> Bool {
+  every index, client in @plan.scenario.clients {
+    @history.requests_by(@plan, @plan.scenario.services.size + index)
+      == if index < client_count { client.request_count() } else { 0 }
+  }
+}
