@@ -23,9 +23,19 @@ export fn simulate(scenario_json: [u8], options_json: [u8]) -> Text fails Error 
     fail Error { refusal: :invalid_scenario, message: "{e}" }
   }
 
-  report = Report(plan, engine.run(plan, options.max_attempts), options) catch e {
-    fail Error { refusal: :too_large, message: "{e}" }
-  }
+  report = preview(plan, options) catch e { fail Error { refusal: :too_large, message: "{e}" } }
 
   json.encode(report)
+}
+
+fn preview(plan: Plan, options: Options) -> Report {
+  // Every request that a client is to make is reported once, as a success, a failure or a timeout.
+  claim if succeeds {
+    result.clients.size == plan.scenario.clients.size and every index, client in result.clients {
+      ended = client.requests.succeeded + client.requests.failed + client.requests.timed_out
+      ended == plan.scenario.clients[index].request_count()
+    }
+  }
+
+  Report(plan, engine.run(plan, options.max_attempts), options)
 }

@@ -49,11 +49,18 @@ pub spec fn CallRecord.sender(self, plan: Plan) -> Int {
   if plan.links.get(Int(@link)) is some(link) { link.sender } else { -1 }
 }
 
+pub spec fn CallRecord.is_request_by(self, plan: Plan, node: Int) -> Bool {
+  @parent is none and @sender(plan) == node
+}
+
 // The node that an attempt went to, or -1 if it isn't on record.
-pub spec fn History.target_of(self, plan: Plan, id: Int) -> Int {
-  attempt = @attempts.get(id) else return -1
-  record = @calls.get(Int(attempt.call)) else return -1
+pub spec fn Attempt.target(self, plan: Plan, calls: [CallRecord]) -> Int {
+  record = calls.get(Int(@call)) else return -1
   if plan.links.get(Int(record.link)) is some(link) { link.target } else { -1 }
+}
+
+pub spec fn History.target_of(self, plan: Plan, id: Int) -> Int {
+  if @attempts.get(id) is some(attempt) { attempt.target(plan, @calls) } else { -1 }
 }
 
 // A child call's sender is the service that runs the job which made it, and that of an original
@@ -79,7 +86,7 @@ pub spec fn History.keeps_attempt_limits(self, plan: Plan) -> Bool {
 }
 
 pub spec fn History.requests_by(self, plan: Plan, node: Int) -> Int {
-  @calls.count(record => record.parent is none and record.sender(plan) == node)
+  @calls.count(record => record.is_request_by(plan, node))
 }
 
 pub spec fn History.first_attempts_by(self, plan: Plan, node: Int) -> Int {

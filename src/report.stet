@@ -1,7 +1,10 @@
 // What a run came to, for each client and each service.
 
+part proofs/counting
+
 import json { Json }
-import ./history { Attempt, AttemptId, History }
+import ./call { Outcome }
+import ./history { Attempt, AttemptId, CallRecord, History }
 import ./options { Options }
 import ./outcomes { Outcomes }
 import ./paths { PathReport, worst_paths }
@@ -36,6 +39,16 @@ pub data Work { jobs: Int = 0, work_ms: Int = 0, blocked_ms: Int = 0 }
 pub data Retries { sent: Int, refused: Int }
 
 pub fn Report.new(plan: Plan, history: History, options: Options) -> Report {
+  // Each original request is counted once, for its own client and under its own outcome.
+  claim if succeeds {
+    counts_requests(result.clients, plan, history, history.calls.size)
+  }
+
+  // Each attempt is counted once at its service, and so is its job's work, as useful or wasted.
+  claim if succeeds {
+    counts_work(result.services, plan, history, history.attempts.size)
+  }
+
   is_useful = find_useful(history)
   Report {
     clients: report_clients(plan, history),
@@ -58,13 +71,23 @@ fn find_useful(history: History) -> SideTable<AttemptId, Bool> {
 }
 
 fn report_clients(plan: Plan, history: History) -> List<ClientReport> {
+  claim counts_requests(result, plan, history, history.calls.size)
+
   var clients = List<ClientReport>()
   for index, client in plan.scenario.clients {
+    invariant clients.size == index and every at, done in clients {
+      done.requests.total == 0
+        and history.budgets.get(plan.scenario.services.size + at) is some(budget)
+        and done.retries.sent == budget.retries
+    }
+
     retries = retries_of(history, plan.client_node(index))
     clients.push(ClientReport { name: client.name, retries })
   }
 
-  for record in history.calls {
+  for at, record in history.calls {
+    invariant counts_requests(clients, plan, history, at)
+
     if record.parent is none {
       clients[plan.client_at(plan.links[record.link].sender)].requests.add(record.call)
     }
@@ -78,12 +101,22 @@ fn report_services(
   history: History,
   is_useful: SideTable<AttemptId, Bool>,
 ) -> List<ServiceReport> {
+  claim counts_work(result, plan, history, history.attempts.size)
+
   var services = List<ServiceReport>()
   for node, service in plan.scenario.services {
+    invariant services.size == node and every at, done in services {
+      done == ServiceReport { name: done.name, retries: done.retries }
+        and history.budgets.get(at) is some(budget)
+        and done.retries.sent == budget.retries
+    }
+
     services.push(ServiceReport { name: service.name, retries: retries_of(history, node) })
   }
 
   for id: AttemptId, attempt in history.attempts {
+    invariant counts_work(services, plan, history, Int(id))
+
     services[plan.links[history.calls[attempt.call].link].target].add(attempt, is_useful[id])
   }
 
