@@ -64,6 +64,11 @@ type Engine {
   claim @history.keeps_attempt_limits(@plan)
   claim @history.charges_senders(@plan)
   claim @has_true_deadlines()
+  // A pool keeps to its own limits, and these are its service's.
+  claim @stations.size == @plan.scenario.services.size and every node, station in @stations {
+    service = @plan.scenario.services[node]
+    station.pool.workers == service.workers and station.pool.queue_limit == service.queue_limit
+  }
   // An outcome is final, and an attempt that's over is never awaited again.
   claim every method { @keeps_outcomes_since(old self) }
   claim every method { @revives_nothing_since(old self) }
