@@ -33,3 +33,26 @@ test "a refusal says what's wrong, and where" {
 test "a misspelled setting is refused, and doesn't take its default" {
   expect refusal(small.replace("work_ms", "work")).starts_with(`invalid_scenario: "services[0]"`)
 }
+
+test "a misspelled option is refused too" {
+  expect refusal(small, `{"top_path": 3}`).starts_with("invalid_options: ")
+}
+
+test "a fault can't end before it begins, or fail more than every job" {
+  (settings, message) = each(
+    (`"from_ms": 2`, `"faults[0]": until_ms can't be before from_ms`),
+    (`"error_percent": 101`, `"faults[0].error_percent": must be 0 to 100`),
+  )
+
+  faults = `"faults": [{"service": "db", "until_ms": 1, ` + settings + `}], "clients"`
+  expect refusal(small.replace(`"clients"`, faults)) == "invalid_scenario: {message}"
+}
+
+test "the default options are those that the Go package documents" {
+  expect json.decode_strict<Options>(`{}`)
+    == Options { max_attempts: 1_000_000, top_paths: 10, interval_ms: 1000, max_samples: 100_000 }
+}
+
+test "an empty scenario has an empty report" {
+  expect simulate(`{}`, `{}`) == `{"clients":[],"services":[],"paths":[],"timeline":[]}`
+}

@@ -119,6 +119,7 @@ fn requests_of(world: World, client: Str) -> List<Request> {
 
 fn expect_totals(report: Report, world: World) {
   for index, client in world.scenario.clients {
+    expect report.clients[index].name == client.name
     expect_outcomes(report.clients[index].requests, requests_of(world, client.name))
     expect report.clients[index].retries == retries_of(world, client.name)
   }
@@ -140,7 +141,7 @@ fn expect_totals(report: Report, world: World) {
 fn expect_paths(report: Report, world: World) {
   expect report.paths.size == Set.of(world.jobs.map(job => job.path)).size
   expect Set.of(report.paths.map(got => got.path)) == Set.of(world.jobs.map(job => job.path))
-  expect report.paths.map(got => -got.amplification).is_sorted()
+  expect report.paths.map(got => (-got.amplification, -got.attempts)).is_sorted()
   for got in report.paths {
     jobs = world.jobs.filter(job => job.path == got.path)
     expect got.attempts == jobs.size and got.retries == jobs.count(job => job.is_retry)

@@ -50,3 +50,12 @@ test "a fault needs a service, and delays that can't overflow the clock" {
   expect Plan(Scenario { services, faults: [fault, fault] }) fails :long_delays("db")
   expect Plan(Scenario { faults: [fault] }) fails :unknown_service("db")
 }
+
+test "delays add up for each service by itself, to the millisecond" {
+  services: List<Service> = [service("api", []), service("db", [])]
+  api = Fault { service: "api", until_ms: 1, delay_ms: max_number }
+  db = Fault { ..api, service: "db" }
+  one_more = Fault { ..db, delay_ms: 1 }
+  expect Plan(Scenario { services, faults: [db, api] }).fault_targets == [1, 0]
+  expect Plan(Scenario { services, faults: [db, api, one_more] }) fails :long_delays("db")
+}

@@ -25,3 +25,17 @@ test "a timeline may use all of max_samples, and no more" {
   expect crowded(Options { interval_ms: 1, max_samples: 50 }).size == 50
   expect crowded(Options { interval_ms: 1, max_samples: 49 }) fails TooManySamples { limit: 49 }
 }
+
+test "each service's samples count toward max_samples" {
+  db = Service { name: "db", workers: 1 }
+  plan = Plan(Scenario {
+    services: [db, Service { ..db, name: "idle" }],
+    clients: [users(5, to("db", 60))],
+  })
+
+  history = engine.run(plan, 1000)
+  expect Report(plan, history, Options { interval_ms: 1, max_samples: 100 }).timeline.size == 50
+  expect Report(plan, history, Options { interval_ms: 1, max_samples: 99 }) fails TooManySamples {
+    limit: 99,
+  }
+}

@@ -2,6 +2,7 @@ package retrystorm
 
 import (
 	"encoding/json"
+	"errors"
 	"fmt"
 	"reflect"
 	"strings"
@@ -149,4 +150,23 @@ func TestZerosThatAreSent(t *testing.T) {
 	client := simulate(t, scenario).Clients[0]
 	expect(t, client.Requests, Outcomes{Total: 3, Succeeded: 1, Failed: 2})
 	expect(t, client.Retries, Retries{Refused: 2})
+}
+
+func TestEveryNumberButTheSeedIsRefusedOutsideItsRange(t *testing.T) {
+	scenario, options := everySetting()
+	for kind, settings := range map[error]any{ErrInvalidScenario: &scenario, ErrInvalidOptions: &options} {
+		eachField(reflect.ValueOf(settings), func(owner string, field reflect.StructField, value reflect.Value) {
+			number := reflect.Indirect(value)
+			if !number.CanInt() || field.Name == "Seed" {
+				return
+			}
+			defer number.SetInt(number.Int())
+			for _, bad := range []int64{-1, maxNumber + 1} {
+				number.SetInt(bad)
+				if _, err := Simulate(scenario, options); !errors.Is(err, kind) || !strings.Contains(err.Error(), "must be") {
+					t.Errorf("%s.%s = %d gave %v", owner, field.Name, bad, err)
+				}
+			}
+		})
+	}
 }
