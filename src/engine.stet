@@ -60,6 +60,7 @@ type Engine {
   events: Heap<Event> = Heap(),
   now: Int = 0,
 }
+  // These hold after every event, and not just when the run is over.
   claim @history.has_true_senders(@plan)
   claim @history.keeps_attempt_limits(@plan)
   claim @history.charges_senders(@plan)
@@ -72,6 +73,7 @@ type Engine {
   // An outcome is final, and an attempt that's over is never awaited again.
   claim every method { @keeps_outcomes_since(old self) }
   claim every method { @revives_nothing_since(old self) }
+  // Only a reply makes a call a success, and no original request is added once the run has begun.
   claim every method except [perform, deliver_reply] { @succeeded_only_by(none, old self) }
   claim every method except [open_requests, open_call] { @has_same_requests(old self) }
   // No step loses track of a call, so when the events run out, every call has ended.
@@ -247,6 +249,12 @@ fn Engine.time_out(edit self, id: AttemptId) {
   attempt = @history.attempts[id]
   sender = @link_of(attempt.call).sender
   step = @history.calls[attempt.call].call.time_out(attempt.number, edit @history.budgets[sender])
+
+  // The other calls are as they were. Without this step, the proof needs a long search.
+  prove every other in 0..@history.calls.size {
+    if other != Int(attempt.call) and (old self).is_tracked(other) { @is_tracked(other) }
+  }
+
   @follow(attempt.call, step)
 }
 
@@ -273,6 +281,7 @@ fn Engine.deliver_reply(edit self, id: AttemptId) {
 }
 
 fn Engine.follow(edit self, id: CallId, step: Step) {
+  claim if step is :retry and (old self).waits_for(Int(id), :send(id)) { @is_tracked(Int(id)) }
   claim if succeeds {
     @events_left() <= (old self).events_left() + Int(step != :ignore)
   }
