@@ -261,12 +261,11 @@ fn Engine.time_out(edit self, id: AttemptId) {
 fn Engine.deliver_reply(edit self, id: AttemptId) {
   // A reply to an attempt that's over, or whose time is up, is noted as late and does nothing else.
   claim if (old self).is_late(Int(id)) {
+    late = Attempt { ..(old @history).attempts[id], was_in_time: false }
     succeeds
-      and not @history.attempts[id].was_in_time
-      and @history.calls == old @history.calls
-      and @history.budgets == old @history.budgets
-      and identical(@events, old @events)
-      and identical(@stations, old @stations)
+      and @history.attempts == (old @history.attempts).with_item_at(Int(id), late)
+      and identical(@history, History { ..old @history, attempts: @history.attempts })
+      and identical(self, Engine { ..old self, history: @history })
   }
 
   claim @succeeded_only_by(:reply(id), old self)
