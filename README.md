@@ -67,20 +67,45 @@ than `Options.MaxAttempts` or `Options.MaxSamples` gives `ErrTooLarge`, and no p
 default of a million attempts takes 1 to 3 s and about 130 MB. A call can't be canceled.
 
 ## What's checked
-**Proved,** for one call, one budget or one service at a time:
-- Once a request or a child call has ended, its outcome never changes.
-- A reply to an attempt that has timed out, or that comes at or after its deadline, changes nothing.
-- After a failure or a timeout, a call retries if its attempt limit and the budget that it's given
-  both allow it, and otherwise ends. The retry is charged to that budget.
-- A budget never pays for more retries than its burst plus its percentage of first attempts.
-- A service never has more busy workers than it owns, or a longer queue than its limit.
+**Proved** of the event loop that `Simulate` runs, for every scenario that gets a report:
+- Each client makes just the number of requests that its rate and times call for. Every request and
+  child call ends, and its outcome never changes afterward. The report counts each request once, as
+  its own client's success, failure or timeout.
+- An attempt whose timer has fired is never awaited again. A reply to it, or one that's delivered at
+  or after its policy's deadline, is noted as late and does nothing else. A call succeeds when a good
+  reply is delivered in time, and in no other way.
+- No call makes more attempts than its policy allows.
+- Each retry is paid for by the budget of its own sender: the client, or the service whose job made
+  the call. That budget has the scenario's settings, earns only from its owner's first attempts, and
+  never holds more than its burst. So nobody retries more than their burst plus their percentage of
+  first attempts. The report gives each sender's own count of retries sent.
+- A service's count of busy workers never passes the scenario's number, nor its queue the limit.
+- The report counts each attempt once at its service, as rejected, useful or wasted. The useful and
+  the wasted work add up to the work that the run recorded.
+
+**Also proved:**
+- The event loop can't run forever.
+- For one call: after a failure or a timeout it does retry if its limit and its budget allow it, and
+  otherwise ends with that outcome.
+- For one queue: it's first in, first out, and rejects a job only when it's full.
 
 The compiler also checks that a simulation uses no clock, file or outside randomness.
 
-**Checked on every run:** no report is made while an original request has no outcome.
+**Where the proofs stop.** They begin at the decoded scenario and end at the report before it's
+encoded. They don't show that a scenario isn't wrongly refused, or that nothing panics. Indexes and
+overflow are checked at run time, where a failure gives `ErrInternal` and no report.
 
-**Only tested:** the event loop that joins those parts, which includes firing each timeout and
-charging the right budget; useful and wasted work; the paths; the timeline; the checks on a scenario;
-and the Go package. Whole reports are compared with a separate, plain model on thousands of small
-scenarios that have no randomness, and the rules are tested on thousands more that do. The Go tests
-include concurrent calls and runs of the largest default size.
+**Only tested:**
+- That events are scheduled for the right times and happen in order, including timers and backoffs.
+- That every job that's accepted runs to its end, even if it's abandoned, holds one worker meanwhile,
+  and makes the right calls.
+- Which work is useful and which is wasted; blocked time, late replies and refused retries in the
+  report; the paths; and the timeline.
+- Faults and the random settings: error percentages and how they add up, jitter, and that no two
+  clients or services share their random numbers.
+- The checks on a scenario, the limits on a run, the JSON and the Go package.
+
+Whole reports are compared with a separate, plain model on thousands of small scenarios, with and
+without random settings, and the rules are tested on thousands more. The Go tests check that every
+setting reaches the library and every result comes back, and include concurrent calls and runs of the
+largest default size.
