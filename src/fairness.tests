@@ -1,11 +1,12 @@
 // Checks that nobody is favored when attempts compete for a service that has too little room.
 
+import random { Rng }
 import ./engine
 import ./options { Options }
 import ./plan { Plan }
 import ./report { Report }
 import ./samples { to }
-import ./scenario { CallPolicy, Client, Scenario, Service }
+import ./scenario { CallPolicy, Client, Name, Scenario, Service }
 
 fn report_of(scenario: Scenario) -> Report {
   plan = Plan(scenario)
@@ -21,4 +22,59 @@ test "two clients with the same settings get the same preview, though one is lis
   // Each makes 10,000 requests, so this is 3 points.
   expect (report.clients[0].requests.succeeded - report.clients[1].requests.succeeded).abs() <= 300
   expect report.paths[0].amplification - report.paths[1].amplification <= 0.05
+}
+
+// Adds a client whose requests pass through up to two services of its own, which are never short of
+// workers, before they make `direct`'s call. It starts early by as long as those take.
+fn Scenario.add_caller(edit self, name: Name, direct: Client, edit rng: Rng) {
+  var client = Client { ..direct, name }
+  for hop in 0..rng.below(3) {
+    work_ms = rng.below(3)
+    @services.push(Service { name: "{name}{hop}", workers: 99_999, work_ms, calls: [client.call] })
+    client = Client {
+      ..client,
+      from_ms: client.from_ms - work_ms,
+      until_ms: client.until_ms - work_ms,
+      call: to("{name}{hop}", 99_999),
+    }
+  }
+
+  @clients.push(client)
+}
+
+// The seeds are fixed, so that a rare run of luck can't fail the test.
+test "callers that put the same load on a service fare alike, however they're listed or routed" {
+  seed = each(0..100)
+  var rng = random.new(seed)
+  per_ms = rng.between(1, 4)
+  call = CallPolicy {
+    ..to("db", rng.between(8, 20), rng.between(1, 3)),
+    backoff_ms: rng.below(4),
+    jitter: rng.chance(0.5),
+  }
+
+  direct = Client {
+    name: "direct",
+    per_second: 1000 * per_ms,
+    from_ms: 4,
+    until_ms: 4 + 2400 / per_ms,
+    random_arrivals: rng.chance(0.5),
+    call,
+  }
+
+  // It can serve from a half to three quarters of the requests.
+  workers = per_ms * rng.between(4, 6)
+  db = Service { name: "db", workers, queue_limit: rng.below(9), work_ms: 3, work_spread_ms: 2 }
+  var scenario = Scenario { services: [db], seed }
+  scenario.add_caller("a", direct, edit rng)
+  scenario.add_caller("b", direct, edit rng)
+
+  // Each makes 2,400 requests, so the margins are at least four standard deviations.
+  report = report_of(scenario)
+  succeeded = report.clients.map(client => Int(client.requests.succeeded))
+  expect succeeded[0] + succeeded[1] <= 4000
+  expect (succeeded[0] - succeeded[1]).abs() <= 140
+
+  loads = report.paths.filter(each => each.path.last() == "db").map(each => each.attempts)
+  expect loads.size == 2 and (loads[0] - loads[1]).abs() <= 280
 }
