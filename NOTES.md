@@ -21,8 +21,11 @@
 ## Other rules
 - Time is in whole milliseconds. The network takes none, and a job may take none.
 - Within a millisecond, faults begin and end first. Then come timeouts, replies, the ends of work and
-  new attempts, in that order, each kind with the earliest made first. So a reply at the deadline is
-  late, and a worker that's just been freed can take an attempt that arrives at the same time.
+  new attempts, in that order. So a reply at the deadline is late, and a worker that's just been freed
+  can take an attempt that arrives at the same time.
+- New attempts of the same millisecond go in a random order that favors no caller, so the seed matters
+  even with no random setting. Those that serve one original request go with the earliest call first.
+  Timeouts, replies and the ends of work go with the earliest attempt first.
 - Queues are first in, first out. A full one rejects a new attempt at once, as a failure.
 - Nothing is ever canceled. An abandoned job keeps its place in the queue, runs, and makes and retries
   its calls. The run goes on until all such work is done, and the totals include it, though the

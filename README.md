@@ -21,8 +21,8 @@ lines of the first run show. In the second, retry budgets of 10% end the outage 
 
     time  requests that succeeded    api in  queue  auth in  queue  db in  queue
     8s    #################### 100%  1042    0      1043     0      1041   0
-    10s   ....................   1%  1864    0      1862     0      5519   1000
-    38s   ....................   0%  2102    0      2101     0      6308   1000
+    10s   ....................   1%  1865    0      1863     0      5513   1000
+    38s   ....................   0%  2105    0      2105     0      6273   1000
 
     path                load   attempts  retries
     users > api > db    4.74x  94760     59808

@@ -27,7 +27,8 @@ type Action =
   | end_work(AttemptId)
   | send(CallId)
 
-data Event { at_ms: Int, action: Action }
+// Only a `send` has a turn. The other actions have 0, so that they come before it.
+data Event { at_ms: Int, action: Action, turn: u64 = 0 }
 
 // The order of actions within a millisecond. Sending comes last, so that a worker that's freed can
 // take an attempt that arrives at the same time.
@@ -43,7 +44,18 @@ fn Action.rank(self) -> (Int, Int) {
 }
 
 fn is_sooner(a: Event, b: Event) -> Bool {
-  if a.at_ms != b.at_ms { a.at_ms < b.at_ms } else { a.action.rank() < b.action.rank() }
+  if a.at_ms != b.at_ms { return a.at_ms < b.at_ms }
+  if a.turn != b.turn { a.turn < b.turn } else { a.action.rank() < b.action.rank() }
+}
+
+// Where an original request's attempts come among those of one millisecond. Workers are freed
+// first, so in any fixed order the same callers would always take the room in a full queue. A
+// request's calls share its turn, so that a hop that takes no time doesn't lose it its place.
+fn turn_of(seed: Int, request: Size, at_ms: Int) -> u64 {
+  // The streams from 0 up are the nodes'.
+  var millisecond = random.stream(seed, -1 - at_ms)
+  var dice = random.stream(millisecond.next(), request)
+  dice.next()
 }
 
 // A service as it runs, with the totals of the faults that are in force.
@@ -169,6 +181,11 @@ fn Engine.schedule(edit self, at_ms: Int, action: Action) {
   @events.push(Event { at_ms, action }, is_sooner)
 }
 
+fn Engine.schedule_send(edit self, at_ms: Int, id: CallId) {
+  turn = turn_of(@plan.scenario.seed, @history.calls[id].request, at_ms)
+  @events.push(Event { at_ms, action: :send(id), turn }, is_sooner)
+}
+
 fn Engine.link_of(self, id: CallId) -> read Link { @plan.links[@history.calls[id].link] }
 
 // The sender's side.
@@ -214,8 +231,14 @@ fn Engine.open_call(edit self, link: LinkId, parent: AttemptId?, opened_ms: Int)
   if @history.calls.size >= @max_attempts { fail TooManyAttempts { limit: @max_attempts } }
 
   call = Call(@plan.links[link].policy.max_attempts)
-  @history.calls.push(CallRecord { call, link, parent, opened_ms })
-  @schedule(opened_ms, :send(CallId.at(@history.calls, @history.calls.size - 1)))
+  request = if parent is some(job) {
+    @history.calls[@history.attempts[job].call].request
+  } else {
+    @history.calls.size
+  }
+
+  @history.calls.push(CallRecord { call, link, parent, request, opened_ms })
+  @schedule_send(opened_ms, CallId.at(@history.calls, @history.calls.size - 1))
 }
 
 fn Engine.send(edit self, id: CallId) {
@@ -297,7 +320,7 @@ fn Engine.schedule_retry(edit self, id: CallId) {
   link = @plan.links[@history.calls[id].link]
   backoff = link.policy.backoff(@history.calls[id].call.sent)
   wait_ms = if link.policy.jitter { @dice[link.sender].between(0, backoff) } else { backoff }
-  @schedule(@now + wait_ms, :send(id))
+  @schedule_send(@now + wait_ms, id)
 }
 
 // The service's side.

@@ -20,6 +20,8 @@ pub data CallRecord {
   link: LinkId,
   // The attempt whose job made this call, or none for an original request.
   parent: AttemptId?,
+  // The original request that it serves, as a position in the list of calls.
+  request: Size,
   opened_ms: Int,
 }
 

@@ -124,13 +124,26 @@ fn World.step(edit self) -> Bool {
       is some(id) {
     @jobs[id].phase = :blocked
     @go_on(id)
-  } else if @requests.find_where(request => request.send_at == @now) is some(id) {
+  } else if @next_to_send() is some(id) {
     @send(id)
   } else {
     return false
   }
 
   true
+}
+
+fn World.next_to_send(self) -> Int? {
+  due = List.filled_by(@requests.size, id => id).filter(id => @requests[id].send_at == @now)
+  due.min_by(id => (@turn(id), id))
+}
+
+// Each original request draws a new turn in each millisecond, and its child calls go by that.
+fn World.turn(self, id: Int) -> u64 {
+  if @requests[id].parent is some(job) { return @turn(@jobs[job].request) }
+  var seeds = random.stream(@scenario.seed, -(@now + 1))
+  var rng = random.stream(seeds.next(), id)
+  rng.next()
 }
 
 fn World.send(edit self, id: Int) {

@@ -17,7 +17,8 @@ type Scenario struct {
 	Services []Service `json:"services,omitempty"`
 	Clients  []Client  `json:"clients,omitempty"`
 	Faults   []Fault   `json:"faults,omitempty"`
-	// Seed decides whatever is random, and may be any number.
+	// Seed decides whatever is random, including the order of attempts that are sent in the same
+	// millisecond. It may be any number.
 	Seed int64 `json:"seed,omitempty"`
 }
 
