@@ -2,6 +2,7 @@ package main
 
 import (
 	"os"
+	"os/exec"
 	"path/filepath"
 	"strings"
 	"testing"
@@ -49,5 +50,24 @@ func TestBadFilesAreRefused(t *testing.T) {
 		if err == nil || !strings.Contains(err.Error(), want) || out.Len() != 0 {
 			t.Errorf("%s gave %v, want %s", contents, err, want)
 		}
+	}
+}
+
+// command runs the built command, so that its flags are tested too, and returns what it printed.
+func command(t *testing.T, args ...string) string {
+	t.Helper()
+	out, err := exec.Command("go", append([]string{"run", "."}, args...)...).Output()
+	if err != nil {
+		t.Fatal(err)
+	}
+	return strings.Join(strings.Fields(string(out)), " ")
+}
+
+func TestABudgetOfZeroPercentIsStillABudget(t *testing.T) {
+	// Only the burst of 10 is left.
+	words := command(t, "-budget", "0", storm)
+	_, paths, _ := strings.Cut(words, "path load attempts retries ")
+	if want := "users > api > db 1.00x 20020 10 "; !strings.HasPrefix(paths, want) {
+		t.Errorf("got %q, want %q first", paths, want)
 	}
 }
