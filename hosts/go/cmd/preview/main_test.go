@@ -1,6 +1,8 @@
 package main
 
 import (
+	"encoding/json"
+	"fmt"
 	"os"
 	"os/exec"
 	"path/filepath"
@@ -11,6 +13,15 @@ import (
 )
 
 const storm = "../../../../examples/storm.json"
+
+func fileOf(t *testing.T, contents string) string {
+	t.Helper()
+	path := filepath.Join(t.TempDir(), "scenario.json")
+	if err := os.WriteFile(path, []byte(contents), 0o600); err != nil {
+		t.Fatal(err)
+	}
+	return path
+}
 
 // The example's fault lasts from 10 s to 12 s.
 func TestStormSustainsItselfUnlessRetriesHaveABudget(t *testing.T) {
@@ -41,12 +52,8 @@ func TestBadFilesAreRefused(t *testing.T) {
 		`{} {}`:                          "there's more after the scenario",
 		`{"services": [{"workers": 1}]}`: `"services[0].name": can't be empty`,
 	} {
-		path := filepath.Join(t.TempDir(), "bad.json")
-		if err := os.WriteFile(path, []byte(contents), 0o600); err != nil {
-			t.Fatal(err)
-		}
 		var out strings.Builder
-		err := preview(&out, path, 0, retrystorm.Options{})
+		err := preview(&out, fileOf(t, contents), 0, retrystorm.Options{})
 		if err == nil || !strings.Contains(err.Error(), want) || out.Len() != 0 {
 			t.Errorf("%s gave %v, want %s", contents, err, want)
 		}
@@ -69,5 +76,39 @@ func TestABudgetOfZeroPercentIsStillABudget(t *testing.T) {
 	_, paths, _ := strings.Cut(words, "path load attempts retries ")
 	if want := "users > api > db 1.00x 20020 10 "; !strings.HasPrefix(paths, want) {
 		t.Errorf("got %q, want %q first", paths, want)
+	}
+}
+
+func TestTheBudgetFlagDoesWhatBudgetsInTheFileWould(t *testing.T) {
+	scenario, err := load(storm)
+	if err != nil {
+		t.Fatal(err)
+	}
+	for _, percent := range []int64{0, 1, 10, 100, 1_000_000_000} {
+		budget := &retrystorm.RetryBudget{Percent: percent, Burst: 10}
+		scenario.Clients[0].RetryBudget, scenario.Services[0].RetryBudget = budget, budget
+		data, err := json.Marshal(scenario)
+		if err != nil {
+			t.Fatal(err)
+		}
+		if command(t, "-budget", fmt.Sprint(percent), storm) != command(t, fileOf(t, string(data))) {
+			t.Errorf("-budget %d gave another preview", percent)
+		}
+	}
+}
+
+func TestTheIntervalFlagIsFollowedOrRefused(t *testing.T) {
+	for _, ms := range []int{5, 1000, 7000} {
+		_, timeline, _ := strings.Cut(command(t, "-interval", fmt.Sprint(ms), storm), " 0s ")
+		// A line has a time, a bar, a percentage and two numbers for each of three services.
+		if got, want := strings.Fields(timeline)[8], fmt.Sprint(float64(ms)/1000, "s"); got != want {
+			t.Errorf("-interval %d gave a second line at %s", ms, got)
+		}
+	}
+	for _, ms := range []string{"-1", "0"} {
+		out, err := exec.Command("go", "run", ".", "-interval", ms, storm).CombinedOutput()
+		if err == nil || !strings.Contains(string(out), "must be 1 to 1000000000") {
+			t.Errorf("-interval %s wasn't refused", ms)
+		}
 	}
 }
