@@ -9,36 +9,52 @@ import (
 	"fmt"
 	"io"
 	"os"
+	"strconv"
 	"strings"
 	"text/tabwriter"
 
 	"retrystorm"
 )
 
-const barWidth = 20
+const (
+	barWidth    = 20
+	budgetBurst = 10
+)
 
 func main() {
 	var options retrystorm.Options
 	flag.Int64Var(&options.IntervalMs, "interval", 2000, "the timeline's step, in `ms`")
-	budget := flag.Int64("budget", 0, "give every client and service a retry budget of this `percent`")
+	var budget *retrystorm.RetryBudget
+	usage := fmt.Sprint("give every client and service a retry budget of this `percent`, and a burst of ", budgetBurst)
+	flag.Func("budget", usage, func(text string) error {
+		percent, err := strconv.ParseInt(text, 10, 64)
+		budget = &retrystorm.RetryBudget{Percent: percent, Burst: budgetBurst}
+		return err
+	})
 	flag.Parse()
 	if flag.NArg() != 1 {
 		fmt.Fprintln(os.Stderr, "usage: preview [-interval MS] [-budget PERCENT] SCENARIO.json")
 		os.Exit(2)
 	}
-	if err := preview(os.Stdout, flag.Arg(0), *budget, options); err != nil {
+	// Simulate would take a zero for its own default.
+	if options.IntervalMs == 0 {
+		fmt.Fprintln(os.Stderr, "preview: -interval must be 1 to 1000000000")
+		os.Exit(2)
+	}
+	if err := preview(os.Stdout, flag.Arg(0), budget, options); err != nil {
 		fmt.Fprintln(os.Stderr, "preview:", err)
 		os.Exit(1)
 	}
 }
 
-func preview(out io.Writer, path string, budgetPercent int64, options retrystorm.Options) error {
+// If budget is nil, the scenario keeps its own budgets.
+func preview(out io.Writer, path string, budget *retrystorm.RetryBudget, options retrystorm.Options) error {
 	scenario, err := load(path)
 	if err != nil {
 		return err
 	}
-	if budgetPercent != 0 {
-		setBudgets(&scenario, &retrystorm.RetryBudget{Percent: budgetPercent, Burst: 10})
+	if budget != nil {
+		setBudgets(&scenario, budget)
 	}
 	report, err := retrystorm.Simulate(scenario, options)
 	if err != nil {

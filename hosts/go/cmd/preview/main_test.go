@@ -26,15 +26,15 @@ func fileOf(t *testing.T, contents string) string {
 // The example's fault lasts from 10 s to 12 s.
 func TestStormSustainsItselfUnlessRetriesHaveABudget(t *testing.T) {
 	for _, c := range []struct {
-		budgetPercent int64
-		lastInterval  string
-		worstPath     string
+		budget       *retrystorm.RetryBudget
+		lastInterval string
+		worstPath    string
 	}{
-		{0, "38s .................... 0%", "path load attempts retries users > api > db 4.74x"},
-		{10, "38s #################### 100%", "path load attempts retries users > api > db 1.05x"},
+		{nil, "38s .................... 0%", "path load attempts retries users > api > db 4.74x"},
+		{&retrystorm.RetryBudget{Percent: 10, Burst: 10}, "38s #################### 100%", "path load attempts retries users > api > db 1.05x"},
 	} {
 		var out strings.Builder
-		if err := preview(&out, storm, c.budgetPercent, retrystorm.Options{IntervalMs: 2000}); err != nil {
+		if err := preview(&out, storm, c.budget, retrystorm.Options{IntervalMs: 2000}); err != nil {
 			t.Fatal(err)
 		}
 		words := strings.Join(strings.Fields(out.String()), " ")
@@ -53,7 +53,7 @@ func TestBadFilesAreRefused(t *testing.T) {
 		`{"services": [{"workers": 1}]}`: `"services[0].name": can't be empty`,
 	} {
 		var out strings.Builder
-		err := preview(&out, fileOf(t, contents), 0, retrystorm.Options{})
+		err := preview(&out, fileOf(t, contents), nil, retrystorm.Options{})
 		if err == nil || !strings.Contains(err.Error(), want) || out.Len() != 0 {
 			t.Errorf("%s gave %v, want %s", contents, err, want)
 		}
