@@ -117,3 +117,12 @@ func TestConcurrentCallsDontMix(t *testing.T) {
 	}
 	group.Wait()
 }
+
+// These are "café" and "cafè" in Latin-1.
+func TestACallDoesntReachAServiceWhoseNameIsOnlySimilar(t *testing.T) {
+	scenario := crowded()
+	scenario.Services[0].Name, scenario.Clients[0].Call.Service = "caf\xe9", "caf\xe8"
+	if _, err := Simulate(scenario, Options{}); !errors.Is(err, ErrInvalidScenario) {
+		t.Errorf("got %v", err)
+	}
+}
