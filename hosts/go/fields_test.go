@@ -170,3 +170,34 @@ func TestEveryNumberButTheSeedIsRefusedOutsideItsRange(t *testing.T) {
 		})
 	}
 }
+
+// Each text in turn gets bytes that aren't UTF-8, where the others have the character that Go's
+// encoder would put in their place.
+func TestTextArrivesUnchangedOrIsRefused(t *testing.T) {
+	scenario, _ := everySetting()
+	eachText := func(visit func(name string, text reflect.Value)) {
+		eachField(reflect.ValueOf(&scenario), func(owner string, field reflect.StructField, value reflect.Value) {
+			if value.Kind() == reflect.String {
+				visit(owner+"."+field.Name, value)
+			}
+		})
+	}
+	const odd = " \x00\n\"\\ufffd<&\u2028😀\ufffd"
+	eachText(func(_ string, text reflect.Value) { text.SetString(text.String() + odd) })
+	report := simulate(t, scenario)
+	expect(t, report.Clients[0].Name, "users"+odd)
+	expect(t, report.Services[1].Name, "db"+odd)
+	expect(t, report.Paths[0].Path, []string{"users" + odd, "api" + odd, "db" + odd})
+
+	eachText(func(name string, text reflect.Value) {
+		valid := text.String()
+		defer text.SetString(valid)
+		for _, bad := range []string{"\xe9", "\x80", "\xff"} {
+			text.SetString(strings.TrimSuffix(valid, "\ufffd") + bad)
+			want := fmt.Sprintf("invalid scenario: the name %q isn't UTF-8", text.String())
+			if _, err := Simulate(scenario, Options{}); !errors.Is(err, ErrInvalidScenario) || err.Error() != want {
+				t.Errorf("%s ending in %q gave %v", name, bad, err)
+			}
+		}
+	})
+}
