@@ -39,5 +39,6 @@
   the load. Of two paths that multiply the load equally, the one with more attempts comes first.
 - A change of timeouts, retries or workers leaves the original requests' times as they were.
 - A scenario is refused if its services call each other in a cycle, if two services or clients share
-  a name, or if the delays of one service's faults add up to over 1,000,000,000 ms. That's also the
-  largest number that any setting but the seed can have, so that no sum overflows.
+  a name, if a name isn't UTF-8, or if the delays of one service's faults add up to over
+  1,000,000,000 ms. That's also the largest number that any setting but the seed can have, so that no
+  sum overflows.

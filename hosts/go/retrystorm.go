@@ -12,6 +12,7 @@ import (
 	"errors"
 	"fmt"
 	"runtime"
+	"unicode/utf8"
 	"unsafe"
 )
 
@@ -37,6 +38,12 @@ var refusals = map[C.retrystorm_Refusal]error{
 
 // Simulate runs a scenario until no work is left. Any number of goroutines may call it at once.
 func Simulate(scenario Scenario, options Options) (*Report, error) {
+	// The encoder would replace the bad bytes, and so make different names the same.
+	for _, name := range scenario.names() {
+		if !utf8.ValidString(name) {
+			return nil, fmt.Errorf("%w: the name %q isn't UTF-8", ErrInvalidScenario, name)
+		}
+	}
 	scenarioJSON, err := json.Marshal(scenario)
 	if err != nil {
 		return nil, fmt.Errorf("%w: %w", ErrInternal, err)

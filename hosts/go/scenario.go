@@ -22,6 +22,23 @@ type Scenario struct {
 	Seed int64 `json:"seed,omitempty"`
 }
 
+// names lists every name that the scenario gives or refers to.
+func (scenario Scenario) names() (names []string) {
+	for _, service := range scenario.Services {
+		names = append(names, service.Name)
+		for _, call := range service.Calls {
+			names = append(names, call.Service)
+		}
+	}
+	for _, client := range scenario.Clients {
+		names = append(names, client.Name, client.Call.Service)
+	}
+	for _, fault := range scenario.Faults {
+		names = append(names, fault.Service)
+	}
+	return names
+}
+
 // A Service runs a job for each attempt that it accepts. The job holds a worker while it does its own
 // work, and then while it makes its calls.
 type Service struct {
