@@ -112,3 +112,15 @@ func TestTheIntervalFlagIsFollowedOrRefused(t *testing.T) {
 		}
 	}
 }
+
+func TestAFaultWithNoEndIsntIgnored(t *testing.T) {
+	path := fileOf(t, `{
+		"services": [{"name": "db", "workers": 1}],
+		"clients": [{"name": "users", "per_second": 10, "until_ms": 1000, "call": {"service": "db", "timeout_ms": 50}}],
+		"faults": [{"service": "db", "error_percent": 100}]
+	}`)
+	var out strings.Builder
+	if err := preview(&out, path, nil, retrystorm.Options{}); err == nil || !strings.Contains(err.Error(), "until_ms") {
+		t.Errorf("got %v and:\n%s", err, out.String())
+	}
+}
