@@ -3,9 +3,12 @@ package main
 import (
 	"encoding/json"
 	"fmt"
+	"io"
 	"os"
 	"os/exec"
 	"path/filepath"
+	"regexp"
+	"slices"
 	"strings"
 	"testing"
 
@@ -122,5 +125,52 @@ func TestAFaultWithNoEndIsntIgnored(t *testing.T) {
 	var out strings.Builder
 	if err := preview(&out, path, nil, retrystorm.Options{}); err == nil || !strings.Contains(err.Error(), "until_ms") {
 		t.Errorf("got %v and:\n%s", err, out.String())
+	}
+}
+
+// Whatever Go's own reader would fill in, drop or change, the preview wouldn't be of the file.
+func TestASettingThatsMissingRepeatedOrUnreadableIsRefused(t *testing.T) {
+	// It has just the settings that have no default, and each number or name is on a line by itself.
+	const least = `{"services": [{
+		"name": "db",
+		"workers": 1,
+		}], "clients": [{
+		"name": "users",
+		"per_second": 10,
+		"until_ms": 1000,
+		"retry_budget": {
+		"percent": 10,
+		"burst": 5,
+		}, "call": {
+		"service": "db",
+		"timeout_ms": 50,
+		}}], "faults": [{
+		"service": "db",
+		"until_ms": 500,
+		}]}`
+	lastComma := regexp.MustCompile(`,\s*}`)
+	run := func(lines []string) error {
+		contents := lastComma.ReplaceAllString(strings.Join(lines, "\n"), "}")
+		return preview(io.Discard, fileOf(t, contents), nil, retrystorm.Options{})
+	}
+	lines := strings.Split(least, "\n")
+	if err := run(lines); err != nil {
+		t.Fatal(err)
+	}
+	for at, line := range lines {
+		if !strings.HasSuffix(line, ",") {
+			continue
+		}
+		key, _, _ := strings.Cut(line, ":")
+		for _, damaged := range []string{
+			"", line + line, strings.ToUpper(key) + line[len(key):], key + ": null,",
+			key + ": \"caf\xe9\",", key + `: "\ud800",`,
+		} {
+			changed := slices.Clone(lines)
+			changed[at] = damaged
+			if run(changed) == nil {
+				t.Errorf("line %d was accepted as %q", at+1, damaged)
+			}
+		}
 	}
 }
