@@ -60,7 +60,8 @@ func main() {
 ```
 
 [scenario.go](hosts/go/scenario.go) describes every setting, and [report.go](hosts/go/report.go) every
-result. [NOTES.md](NOTES.md) has the finer rules, such as those for ties.
+result. [NOTES.md](NOTES.md) has the finer rules, such as those for ties. Read a scenario that
+someone wrote as JSON with `ParseScenario`, since `json.Unmarshal` takes a missing setting for zero.
 
 A bad scenario gives `ErrInvalidScenario`, with a message that says what's wrong. One that needs more
 than `Options.MaxAttempts` or `Options.MaxSamples` gives `ErrTooLarge`, and no partial report. The

@@ -28,6 +28,16 @@ export fn simulate(scenario_json: [u8], options_json: [u8]) -> Text fails Error 
   json.encode(report)
 }
 
+// Checks each setting of a scenario as `simulate` does, and returns it with its defaults filled in.
+// A host's own JSON reader may guess at a setting that's missing or repeated, but can trust this.
+export fn read_scenario(scenario_json: [u8]) -> Text fails Error uses nothing {
+  scenario = json.decode_strict<Scenario>(scenario_json) catch e {
+    fail Error { refusal: :invalid_scenario, message: "{e}" }
+  }
+
+  json.encode(scenario)
+}
+
 fn preview(plan: Plan, options: Options) -> Report {
   // Every request that a client is to make is reported once, as a success, a failure or a timeout.
   claim if succeeds {

@@ -34,6 +34,14 @@ test "a misspelled setting is refused, and doesn't take its default" {
   expect refusal(small.replace("work_ms", "work")).starts_with(`invalid_scenario: "services[0]"`)
 }
 
+test "a scenario that's been read gives the same report, and one that lacks a setting is refused" {
+  expect simulate(read_scenario(small), `{}`) == simulate(small, `{}`)
+  expect read_scenario(small.replace(`"until_ms": 1000,`, "")) fails Error {
+    refusal: :invalid_scenario,
+    ..,
+  }
+}
+
 test "a misspelled option is refused too" {
   expect refusal(small, `{"top_path": 3}`).starts_with("invalid_options: ")
 }

@@ -121,6 +121,17 @@ func TestEverySettingReachesTheLibrary(t *testing.T) {
 	expectOfEachField(t, &options, "makes no difference", matters)
 }
 
+func TestEverySettingIsParsed(t *testing.T) {
+	want, _ := everySetting()
+	want.Services[0].Calls[1].MaxAttempts, want.Services[1].Calls = 1, []CallPolicy{}
+	got, err := ParseScenario([]byte(everySettingJSON))
+	expect(t, err, nil)
+	expect(t, got, want)
+
+	_, err = ParseScenario(nil)
+	expect(t, errors.Is(err, ErrInvalidScenario), true)
+}
+
 func TestEveryResultComesBackAsTheLibraryGaveIt(t *testing.T) {
 	report, err := Simulate(everySetting())
 	if err != nil {

@@ -21,7 +21,7 @@ import (
 //go:embed native/libretrystorm.a
 var _ string
 
-// Each error from Simulate wraps one of these. The first two have messages that suit a customer.
+// Each error from this package wraps one of these. The first two have messages that suit a customer.
 var (
 	ErrInvalidScenario = errors.New("invalid scenario")
 	ErrTooLarge        = errors.New("too large")
@@ -63,7 +63,30 @@ func Simulate(scenario Scenario, options Options) (*Report, error) {
 	return &report, nil
 }
 
+// ParseScenario reads a scenario that a person wrote as JSON. Unlike json.Unmarshal, it refuses a
+// setting that's unknown, repeated or out of range, or that's missing and has no default.
+func ParseScenario(data []byte) (Scenario, error) {
+	checkedJSON, err := call(func(heap *C.retrystorm_Heap, result *C.retrystorm_TextOrError) C.retrystorm_TryStatus {
+		return C.retrystorm_try_read_scenario(heap, lend(data), result)
+	})
+	if err != nil {
+		return Scenario{}, err
+	}
+	var scenario Scenario
+	if err := json.Unmarshal(checkedJSON, &scenario); err != nil {
+		return Scenario{}, fmt.Errorf("%w: %w", ErrInternal, err)
+	}
+	return scenario, nil
+}
+
 func simulateJSON(scenario, options []byte) ([]byte, error) {
+	return call(func(heap *C.retrystorm_Heap, result *C.retrystorm_TextOrError) C.retrystorm_TryStatus {
+		return C.retrystorm_try_simulate(heap, lend(scenario), lend(options), result)
+	})
+}
+
+// call runs one of the library's exports with a heap of its own, and returns a copy of its text.
+func call(export func(*C.retrystorm_Heap, *C.retrystorm_TextOrError) C.retrystorm_TryStatus) ([]byte, error) {
 	// The reason that a call stopped is kept by its thread.
 	runtime.LockOSThread()
 	defer runtime.UnlockOSThread()
@@ -78,7 +101,7 @@ func simulateJSON(scenario, options []byte) ([]byte, error) {
 	defer C.retrystorm_free_heap(heap)
 
 	var result C.retrystorm_TextOrError
-	if C.retrystorm_try_simulate(heap, lend(scenario), lend(options), &result) != C.retrystorm_RETURNED {
+	if export(heap, &result) != C.retrystorm_RETURNED {
 		return nil, fmt.Errorf("%w: %s", ErrInternal, C.GoString(C.retrystorm_stopped()))
 	}
 	if result.kind == C.retrystorm_TextOrError_failed {

@@ -2,9 +2,6 @@
 package main
 
 import (
-	"bytes"
-	"encoding/json"
-	"errors"
 	"flag"
 	"fmt"
 	"io"
@@ -71,13 +68,8 @@ func load(path string) (scenario retrystorm.Scenario, err error) {
 	if err != nil {
 		return scenario, err
 	}
-	decoder := json.NewDecoder(bytes.NewReader(data))
-	decoder.DisallowUnknownFields()
-	if err := decoder.Decode(&scenario); err != nil {
+	if scenario, err = retrystorm.ParseScenario(data); err != nil {
 		return scenario, fmt.Errorf("%s: %w", path, err)
-	}
-	if _, err := decoder.Token(); !errors.Is(err, io.EOF) {
-		return scenario, fmt.Errorf("%s: there's more after the scenario", path)
 	}
 	return scenario, nil
 }

@@ -51,9 +51,10 @@ func TestStormSustainsItselfUnlessRetriesHaveABudget(t *testing.T) {
 
 func TestBadFilesAreRefused(t *testing.T) {
 	for contents, want := range map[string]string{
-		`{"service": []}`:                `unknown field "service"`,
-		`{} {}`:                          "there's more after the scenario",
-		`{"services": [{"workers": 1}]}`: `"services[0].name": can't be empty`,
+		`{"service": []}`:                "service isn't allowed here. Did you mean services?",
+		`{} {}`:                          "has a syntax error at byte 3",
+		`{"services": [{"workers": 1}]}`: `"services[0].name": is needed`,
+		`{"services": [{"name": "", "workers": 1}]}`: `"services[0].name": can't be empty`,
 	} {
 		var out strings.Builder
 		err := preview(&out, fileOf(t, contents), nil, retrystorm.Options{})
