@@ -167,6 +167,14 @@ fn Engine.perform(edit self, action: Action) {
   // A good reply in time makes its call a success, and nothing else does.
   claim if succeeds { @succeeded_only_by(action, old self) }
 
+  // A timer ends the wait for its attempt.
+  claim if action is :time_out(id) { not @is_awaited(Int(id)) }
+
+  // A reply to an attempt that's over, or whose time is up, is noted as late and does nothing else.
+  claim if action is :reply(id) and (old self).is_late(Int(id)) {
+    succeeds and @only_noted_late(Int(id), old self)
+  }
+
   match action {
     :begin_fault(index) => @apply_fault(index, 1)
     :end_fault(index) => @apply_fault(index, -1)
@@ -282,15 +290,7 @@ fn Engine.time_out(edit self, id: AttemptId) {
 }
 
 fn Engine.deliver_reply(edit self, id: AttemptId) {
-  // A reply to an attempt that's over, or whose time is up, is noted as late and does nothing else.
-  claim if (old self).is_late(Int(id)) {
-    late = Attempt { ..(old @history).attempts[id], was_in_time: false }
-    succeeds
-      and @history.attempts == (old @history.attempts).with_item_at(Int(id), late)
-      and identical(@history, History { ..old @history, attempts: @history.attempts })
-      and identical(self, Engine { ..old self, history: @history })
-  }
-
+  claim if (old self).is_late(Int(id)) { succeeds and @only_noted_late(Int(id), old self) }
   claim @succeeded_only_by(:reply(id), old self)
   claim if succeeds { @events_left() <= (old self).events_left() }
 

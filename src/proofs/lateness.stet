@@ -19,6 +19,15 @@ spec fn Engine.deadline_of(self, id: Int) -> Int {
 
 spec fn Engine.is_late(self, id: Int) -> Bool { not @is_awaited(id) or @now >= @deadline_of(id) }
 
+// Whether this attempt's reply has been marked as late, and all else is as it was.
+spec fn Engine.only_noted_late(self, id: Int, was: Engine) -> Bool {
+  was.history.attempts.get(id) is some(attempt)
+    and @history.attempts
+      == was.history.attempts.with_item_at(id, Attempt { ..attempt, was_in_time: false })
+    and identical(@history, History { ..was.history, attempts: @history.attempts })
+    and identical(self, Engine { ..was, history: @history })
+}
+
 // Each attempt has been sent by its call, which waits for the latest until just that one's
 // deadline.
 spec fn Engine.has_true_deadlines(self) -> Bool {
