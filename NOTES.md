@@ -3,12 +3,22 @@
 ## Open questions
 - **Whose is "the service's retry budget"?** It's taken to be the budget of the service that sends
   the retry, shared by all of its calls, and not that of the service that receives it. A client can
-  have one too.
+  have one too. So a budget on a service that makes no calls, such as a database, is accepted and
+  changes nothing. The alternatives are to refuse it, or to have it limit the retries that arrive.
 - **What is "useful" work?** It's taken to be work whose reply was used all the way up to an original
   request that succeeded. So a prompt, good reply to a service whose own requester has given up is
   wasted.
 - **Which paths multiply the load "most"?** They're ranked by attempts per original request, and not
-  by volume, so a quiet client's path can come first. The report has both numbers.
+  by volume, so a quiet client's path can come first. The report has both numbers. But ten clients
+  that make one request each during an outage can fill the default top ten, and hide the path that
+  causes it. The alternative is to rank by the number of extra attempts.
+- **Should a job's parallel calls share a scarce budget evenly?** They're sent in the order that
+  they're listed, so when they time out together, the first gets nearly all of the retries, and is
+  reported as the worse path. The alternative is a random order, as there is between requests.
+- **Should a fault or a client that lasts no time be refused?** It's accepted and does nothing. So in
+  Go, a `Fault` whose `FromMs` and `UntilMs` were both left out gives a preview with no fault.
+- **Should the library cap a call's memory, or let it be canceled?** It does neither, and leaves the
+  backend to limit a scenario's size and keep its options small. README.md has the figures.
 
 ## Rules that must always hold
 1. Every original request ends exactly once, as a success, a failure or a timeout.

@@ -65,7 +65,9 @@ someone wrote as JSON with `ParseScenario`, since `json.Unmarshal` takes a missi
 
 A bad scenario gives `ErrInvalidScenario`, with a message that says what's wrong. One that needs more
 than `Options.MaxAttempts` or `Options.MaxSamples` gives `ErrTooLarge`, and no partial report. The
-default of a million attempts takes 1 to 3 s and about 130 MB. A call can't be canceled.
+default of a million attempts takes 1 to 3 s and 140 to 230 MB. A very large scenario takes more, such
+as 430 MB for 200,000 clients, and so does a large `Options.TopPaths`, such as 700 MB for every path
+of a chain of 4,000 services. Nothing caps a call's memory, and it can't be canceled.
 
 ## What's checked
 **Proved** of the event loop that `Simulate` runs, for every scenario that gets a report:
@@ -97,7 +99,9 @@ encoded. They don't show that a scenario isn't wrongly refused, or that nothing 
 overflow are checked at run time, where a failure gives `ErrInternal` and no report.
 
 **Only tested:**
-- That events are scheduled for the right times and happen in order, including timers and backoffs.
+- That events are scheduled for the right times and happen in order, including timers and backoffs,
+  and that the order within a millisecond favors no client or route.
+- Which replies are good: that a rejection, an injected error or a failed child call makes a failure.
 - That every job that's accepted runs to its end, even if it's abandoned, holds one worker meanwhile,
   and makes the right calls.
 - Which work is useful and which is wasted; blocked time, late replies and refused retries in the
