@@ -1,13 +1,6 @@
 # Notes
 
 ## Open questions
-- **Whose is "the service's retry budget"?** It's taken to be the budget of the service that sends
-  the retry, shared by all of its calls, and not that of the service that receives it. A client can
-  have one too. So a budget on a service that makes no calls, such as a database, is accepted and
-  changes nothing. The alternatives are to refuse it, or to have it limit the retries that arrive.
-- **What is "useful" work?** It's taken to be work whose reply was used all the way up to an original
-  request that succeeded. So a prompt, good reply to a service whose own requester has given up is
-  wasted.
 - **Which paths multiply the load "most"?** They're ranked by attempts per original request, and not
   by volume, so a quiet client's path can come first. The report has both numbers. But ten clients
   that make one request each during an outage can fill the default top ten, and hide the path that
@@ -15,10 +8,6 @@
 - **Should a job's parallel calls share a scarce budget evenly?** They're sent in the order that
   they're listed, so when they time out together, the first gets nearly all of the retries, and is
   reported as the worse path. The alternative is a random order, as there is between requests.
-- **Should a fault or a client that lasts no time be refused?** It's accepted and does nothing. So in
-  Go, a `Fault` whose `FromMs` and `UntilMs` were both left out gives a preview with no fault.
-- **Should the library cap a call's memory, or let it be canceled?** It does neither, and leaves the
-  backend to limit a scenario's size and keep its options small. README.md has the figures.
 
 ## Rules that must always hold
 1. Every original request ends exactly once, as a success, a failure or a timeout.
@@ -42,8 +31,12 @@
   timeline ends when the last client stops.
 - Failures, rejections and timeouts are all retried, and the last attempt decides a call's outcome. A
   job whose child call timed out replies with a failure.
+- A retry budget is the sender's: a client's, or a service's, which all of that service's calls share.
+  It doesn't limit the retries that arrive.
 - The budget is asked, and charged, when an attempt fails, before the backoff. If it refuses, the call
   ends then. A burst of 0 allows no retries, whatever the percentage.
+- Useful work is work whose reply was used all the way up to an original request that succeeded. So a
+  prompt, good reply to a service whose own requester has given up is wasted.
 - A fault affects a job according to when it gets a worker, and for the whole of its own work.
 - A path is a list of names, so two calls from one service to another count as one path with twice
   the load. Of two paths that multiply the load equally, the one with more attempts comes first.
@@ -52,3 +45,11 @@
   a name, if a name isn't UTF-8, or if the delays of one service's faults add up to over
   1,000,000,000 ms. That's also the largest number that any setting but the seed can have, so that no
   sum overflows.
+- A fault or a client whose `until_ms` equals its `from_ms` is refused, even if it's switched off. One
+  millisecond is long enough. A fault with no delay and no errors is accepted, and so is a client with
+  a rate of 0, since that's how a customer switches them off.
+- A retry budget on a service that makes no calls is refused. A service that makes calls may have one
+  even if none of them can retry, and so may any client.
+- `preview -budget` gives its budget to every client, and to every service that makes calls.
+- The library doesn't cap a call's memory, and the backend can't cancel a call. It's for the backend
+  to limit a scenario's size and keep its options small. README.md has the figures.
