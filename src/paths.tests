@@ -2,14 +2,15 @@ import ./engine
 import ./options { Options }
 import ./report { Report }
 import ./samples { to, users }
-import ./scenario { Client, Scenario, Service }
+import ./scenario { Client, Fault, Scenario, Service }
 
 fn paths_of(
   services: List<Service>,
   clients: List<Client>,
   top_paths: u8 = 10,
+  faults: List<Fault> = [],
 ) -> List<PathReport> {
-  plan = Plan(Scenario { services, clients })
+  plan = Plan(Scenario { services, clients, faults })
   Report(plan, engine.run(plan, 1000), Options { top_paths }).paths
 }
 
@@ -40,4 +41,30 @@ test "a tie goes to the busier path, and a client with no requests has none" {
   few = Client { ..users(1, to("db", 1, 2)), name: "few" }
   expect summary(paths_of([slow_db()], [idle, few, users(5, to("db", 1, 2))]))
     == ["users>db 2", "few>db 2"]
+}
+
+test "the path with the most extra attempts comes first, though a quiet one multiplies more" {
+  db = Service { name: "db", workers: 10, work_ms: 1 }
+  faults: List<Fault> = [Fault { service: "db", until_ms: 2000, error_percent: 100 }]
+  clients: List<Client> = [
+    Client { name: "quiet", per_second: 1, until_ms: 1000, call: to("db", 100, 5) },
+    Client { name: "mid", per_second: 4, until_ms: 1000, call: to("db", 100, 2) },
+    Client { name: "busy", per_second: 100, until_ms: 1000, call: to("db", 100, 2) },
+  ]
+
+  paths = paths_of([db], clients, 10, faults)
+  expect summary(paths) == ["busy>db 2", "mid>db 2", "quiet>db 5"]
+  expect paths.map(each => each.attempts) == [200, 8, 5]
+  expect summary(paths_of([db], clients, 1, faults)) == ["busy>db 2"]
+}
+
+test "of the paths with fewer attempts than requests, the one that's short by most comes last" {
+  db = Service { name: "db", workers: 10, work_ms: 1 }
+  api = Service { ..db, name: "api", calls: [to("db", 50)] }
+  busy = Client { name: "busy", per_second: 100, until_ms: 1000, call: to("api", 100) }
+  quiet = Client { ..busy, name: "quiet", per_second: 2 }
+  fault = Fault { service: "api", until_ms: 500, error_percent: 100 }
+  paths = paths_of([api, db], [busy, quiet], faults: [fault])
+  expect summary(paths) == ["busy>api 1", "quiet>api 1", "quiet>api>db 0.5", "busy>api>db 0.5"]
+  expect paths.map(each => each.attempts) == [100, 2, 1, 50]
 }

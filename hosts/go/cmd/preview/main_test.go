@@ -49,6 +49,32 @@ func TestStormSustainsItselfUnlessRetriesHaveABudget(t *testing.T) {
 	}
 }
 
+// Each of ten more clients makes one request during the outage.
+func TestQuietClientsDontPushTheStormOutOfTheReport(t *testing.T) {
+	scenario, err := load(storm)
+	if err != nil {
+		t.Fatal(err)
+	}
+	for n := int64(0); n < 10; n++ {
+		scenario.Clients = append(scenario.Clients, retrystorm.Client{
+			Name: fmt.Sprint("cron", n), PerSecond: 1, FromMs: 20_000 + 1000*n, UntilMs: 21_000 + 1000*n,
+			Call: scenario.Clients[0].Call,
+		})
+	}
+	report, err := retrystorm.Simulate(scenario, retrystorm.Options{})
+	if err != nil {
+		t.Fatal(err)
+	}
+	var got string
+	for _, path := range report.Paths {
+		got += fmt.Sprintln(strings.Join(path.Path, " > "), path.Attempts)
+	}
+	want := `^users > api > db 94760\nusers > api 34952\nusers > api > auth 34952\n(cron\d > api > db 6\n){7}$`
+	if !regexp.MustCompile(want).MatchString(got) {
+		t.Errorf("got these paths:\n%s", got)
+	}
+}
+
 func TestBadFilesAreRefused(t *testing.T) {
 	for contents, want := range map[string]string{
 		`{"service": []}`:                "service isn't allowed here. Did you mean services?",
