@@ -138,10 +138,17 @@ fn expect_totals(report: Report, world: World) {
   }
 }
 
-fn expect_paths(report: Report, world: World) {
-  expect report.paths.size == Set.of(world.jobs.map(job => job.path)).size
-  expect Set.of(report.paths.map(got => got.path)) == Set.of(world.jobs.map(job => job.path))
-  expect report.paths.map(got => (-got.amplification, -got.attempts)).is_sorted()
+// Every path that was taken: by most extra attempts, then most attempts, then first attempt.
+fn ranked_paths(world: World) -> List<List<Text>> {
+  Set.of(world.jobs.map(job => job.path)).keys().sorted_by(path => {
+    attempts = world.jobs.count(job => job.path == path)
+    first = world.jobs.find_where(job => job.path == path) else panic("a job took it")
+    (requests_of(world, path[0]).size - attempts, -attempts, first)
+  })
+}
+
+fn expect_paths(report: Report, world: World, top_paths: Size) {
+  expect report.paths.map(got => got.path) == ranked_paths(world).first_items(top_paths)
   for got in report.paths {
     jobs = world.jobs.filter(job => job.path == got.path)
     expect got.attempts == jobs.size and got.retries == jobs.count(job => job.is_retry)
@@ -173,11 +180,15 @@ fn expect_timeline(report: Report, world: World, width: Int) {
 fn expect_agreement(scenario: Scenario, interval_ms: Positive) {
   options = Options { top_paths: 1000, interval_ms }
   plan = Plan(scenario)
-  report = Report(plan, engine.run(plan, options.max_attempts), options)
+  history = engine.run(plan, options.max_attempts)
+  report = Report(plan, history, options)
   world = model.play(scenario, 40)
   expect_totals(report, world)
-  expect_paths(report, world)
   expect_timeline(report, world, options.interval_ms)
+  expect_paths(report, world, options.top_paths)
+  for top_paths in 0..report.paths.size {
+    expect_paths(Report(plan, history, Options { top_paths }), world, top_paths)
+  }
 }
 
 test "the report is the model's" (seed: Int) {

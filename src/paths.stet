@@ -21,10 +21,16 @@ pub data PathReport {
 data Branch {
   before: Size?,
   node: Size,
-  requests: Int,
-  attempts: Int = 0,
+  requests: Size,
+  attempts: Size = 0,
   retries: Int = 0,
   wasted_ms: Int = 0,
+}
+
+spec fn PathReport.is_of(self, branch: Branch, plan: Plan, branches: [Branch]) -> Bool {
+  @path == names_along(plan, branches, branch)
+    and @attempts == branch.attempts
+    and @requests == branch.requests
 }
 
 // Returns at most `count` paths, the worst first.
@@ -34,6 +40,25 @@ pub fn worst_paths(
   is_useful: SideTable<AttemptId, Bool>,
   count: Size,
 ) -> List<PathReport> {
+  spec candidates = grow_branches(plan, history, is_useful)
+
+  // A path that an attempt took is left out only for lack of room, and then it has no more extra
+  // attempts than any that's in.
+  claim every branch in candidates {
+    if branch.attempts > 0 and not result.any(shown => shown.is_of(branch, plan, candidates)) {
+      result.size == count and every shown in result {
+        branch.attempts - branch.requests <= shown.attempts - shown.requests
+      }
+    }
+  }
+
+  // Those with the most extra attempts come first.
+  claim every at, shown in result {
+    every later in result[at..] {
+      later.attempts - later.requests <= shown.attempts - shown.requests
+    }
+  }
+
   branches = grow_branches(plan, history, is_useful)
   var taken = branches.filter(branch => branch.attempts > 0)
   taken.sort_with(is_worse)
