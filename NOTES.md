@@ -1,10 +1,6 @@
 # Notes
 
 ## Open questions
-- **Which paths multiply the load "most"?** They're ranked by attempts per original request, and not
-  by volume, so a quiet client's path can come first. The report has both numbers. But ten clients
-  that make one request each during an outage can fill the default top ten, and hide the path that
-  causes it. The alternative is to rank by the number of extra attempts.
 - **Should a job's parallel calls share a scarce budget evenly?** They're sent in the order that
   they're listed, so when they time out together, the first gets nearly all of the retries, and is
   reported as the worse path. The alternative is a random order, as there is between requests.
@@ -16,6 +12,7 @@
 4. Work goes on after its requester has given up, and all work is counted once, as useful or wasted.
 5. A service never runs more jobs than it has workers, or queues more than its limit.
 6. The same scenario always gives the same preview, and never a part of one.
+7. No path that's left out of a report has more extra attempts than one that's in it.
 
 ## Other rules
 - Time is in whole milliseconds. The network takes none, and a job may take none.
@@ -39,7 +36,10 @@
   prompt, good reply to a service whose own requester has given up is wasted.
 - A fault affects a job according to when it gets a worker, and for the whole of its own work.
 - A path is a list of names, so two calls from one service to another count as one path with twice
-  the load. Of two paths that multiply the load equally, the one with more attempts comes first.
+  the load. Only a route that some attempt took is a path, so none is reported with 0 attempts.
+- Paths are ranked by their extra attempts, the most first. That's a path's attempts less its client's
+  requests, and it may be negative. Of two with equal extra attempts, the one with more attempts comes
+  first, and then the one whose first attempt was sent earlier.
 - A change of timeouts, retries or workers leaves the original requests' times as they were.
 - A scenario is refused if its services call each other in a cycle, if two services or clients share
   a name, if a name isn't UTF-8, or if the delays of one service's faults add up to over

@@ -5,8 +5,8 @@ It shows how a brief slowdown can become an outage that sustains itself, so that
 timeout settings before they're applied.
 
 You supply services, worker counts, retry policies, traffic and faults. You get back how each
-client's requests ended, each service's useful and wasted work, the call paths that multiply the load
-most, and a timeline.
+client's requests ended, each service's useful and wasted work, the call paths that add the most
+extra attempts, and a timeline.
 
 ## Try it
 You need Stet, Go and a C compiler.
@@ -90,6 +90,9 @@ of a chain of 4,000 services. Nothing caps a call's memory, and it can't be canc
 - The event loop can't run forever.
 - For one call: after a failure or a timeout it does retry if its limit and its budget allow it, and
   otherwise ends with that outcome.
+- The report's paths are in order of extra attempts, which are a path's attempts less its client's
+  requests. A path is left out only if the list is full, and then it has no more extra attempts than
+  any that's in. Finding the paths and counting their attempts is only tested.
 - For one queue: it's first in, first out, and rejects a job only when it's full.
 
 The compiler also checks that a simulation uses no clock, file or outside randomness.
@@ -105,7 +108,7 @@ overflow are checked at run time, where a failure gives `ErrInternal` and no rep
 - That every job that's accepted runs to its end, even if it's abandoned, holds one worker meanwhile,
   and makes the right calls.
 - Which work is useful and which is wasted; blocked time, late replies and refused retries in the
-  report; the paths; and the timeline.
+  report; each path's numbers, and the order of paths that tie; and the timeline.
 - Faults and the random settings: error percentages and how they add up, jitter, and that no two
   clients or services share their random numbers.
 - The checks on a scenario, the limits on a run, the JSON and the Go package.

@@ -1,4 +1,4 @@
-// Finds the call paths that multiply the load most.
+// Finds the call paths that add the most load.
 
 import ./history { AttemptId, History }
 import ./plan { Plan }
@@ -26,6 +26,10 @@ data Branch {
   retries: Int = 0,
   wasted_ms: Int = 0,
 }
+
+// It's negative if some of the client's requests never got this far, and retries didn't make up
+// for them.
+fn Branch.extra_attempts(self) -> Int { @attempts - @requests }
 
 spec fn PathReport.is_of(self, branch: Branch, plan: Plan, branches: [Branch]) -> Bool {
   @path == names_along(plan, branches, branch)
@@ -110,9 +114,9 @@ fn grow_branches(
   branches
 }
 
-// Compares attempts per request exactly, and then attempts.
+// The sort is stable, so of two that are equal in both, the one that was taken first stays first.
 fn is_worse(a: Branch, b: Branch) -> Bool {
-  (a.attempts * b.requests, a.attempts) > (b.attempts * a.requests, b.attempts)
+  (a.extra_attempts(), a.attempts) > (b.extra_attempts(), b.attempts)
 }
 
 fn names_along(plan: Plan, branches: [Branch], last: Branch) -> List<Text> {

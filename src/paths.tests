@@ -36,7 +36,16 @@ test "two ways to a service are two paths, but two calls from one service are on
   expect summary(paths) == ["users>api>auth>db 3", "users>api>db 2"]
 }
 
-test "a tie goes to the busier path, and a client with no requests has none" {
+test "a tie goes to the busier path, and then to the one that was taken first" {
+  // Each has two extra attempts.
+  early = Client { name: "early", per_second: 100, until_ms: 10, call: to("db", 1, 3) }
+  late = Client { ..early, name: "late", from_ms: 10, until_ms: 20 }
+  busy = Client { ..early, name: "busy", from_ms: 20, until_ms: 40, call: to("db", 1, 2) }
+  expect summary(paths_of([slow_db()], [late, early, busy]))
+    == ["busy>db 2", "early>db 3", "late>db 3"]
+}
+
+test "a client with no requests has no path" {
   idle = Client { ..users(0, to("db", 1, 5)), name: "idle" }
   few = Client { ..users(1, to("db", 1, 2)), name: "few" }
   expect summary(paths_of([slow_db()], [idle, few, users(5, to("db", 1, 2))]))

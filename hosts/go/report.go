@@ -4,7 +4,7 @@ package retrystorm
 type Report struct {
 	Clients  []ClientReport  `json:"clients"`
 	Services []ServiceReport `json:"services"`
-	// Paths are the call paths that multiply the load most, the worst first.
+	// Paths are the call paths with the most extra attempts (Attempts less Requests), the worst first.
 	Paths []PathReport `json:"paths"`
 	// Timeline runs from 0 until the last client has stopped.
 	Timeline []Interval `json:"timeline"`
