@@ -1,6 +1,7 @@
-// Checks that nobody is favored when attempts compete for a service that has too little room.
+// Checks that nobody is favored when attempts compete for too little room or too small a budget.
 
 import random { Rng }
+import ./budget { Allowance }
 import ./engine
 import ./options { Options }
 import ./plan { Plan }
@@ -77,4 +78,33 @@ test "callers that put the same load on a service fare alike, however they're li
 
   loads = report.paths.filter(each => each.path.last() == "db").map(each => each.attempts)
   expect loads.size == 2 and (loads[0] - loads[1]).abs() <= 280
+}
+
+test "equal parallel calls share a scarce budget evenly, whichever is listed first" {
+  (listed, total, fewest, most) = each(
+    ("a b", 408, 160, 248),
+    ("b a", 408, 160, 248),
+    ("a b c", 607, 150, 255),
+    ("c b a", 607, 150, 255),
+  )
+
+  api = Service {
+    name: "api",
+    workers: 1000,
+    work_ms: 1,
+    calls: listed.words().map(name => to(name, 100, 2)),
+    parallel_calls: true,
+    retry_budget: Allowance { percent: 5, burst: 10 },
+  }
+
+  slow = listed.words().list().sorted().map(name => Service { name, workers: 1000, work_ms: 200 })
+  report = report_of(Scenario {
+    services: [api] + slow,
+    clients: [Client { name: "users", per_second: 200, until_ms: 20_000, call: to("api", 1000) }],
+    seed: each(1..=5),
+  })
+
+  retries = report.paths.filter(each => each.path.size == 3).map(each => each.retries)
+  expect report.services[0].retries.sent == total
+  expect retries.size == slow.size and retries.all(count => fewest <= count <= most)
 }
