@@ -119,3 +119,42 @@ test "jitter spreads a wait over the whole of a backoff that has doubled" {
   waits = calls.map(attempts => attempts[retry].sent_ms - attempts[retry - 1].sent_ms - 1)
   expect Set.of(waits) == Set.of(List.filled_by(longest + 1, wait => wait))
 }
+
+// The order in which each of 6,000 jobs sent its calls to a, b and c. They come two to a
+// millisecond, and each request has three, since its client times out and retries.
+fn orders_of_calls(parallel_calls: Bool, seed: Int) -> List<Text> {
+  callees = ["a", "b", "c"].map(name => Service { name, workers: 99 })
+  calls = callees.map(callee => to(callee.name, 9))
+  api = Service { name: "api", workers: 99, work_ms: 1, calls, parallel_calls }
+  client = Client { name: "users", per_second: 2000, until_ms: 1000, call: to("api", 1, 3) }
+  plan = Plan(Scenario { services: [api] + callees, clients: [client], seed })
+  history = engine.run(plan, 100_000)
+  var orders = Map<Int, Text>()
+  for attempt in history.attempts {
+    record = history.calls[attempt.call]
+    job = record.parent else continue
+    orders.get_or_insert(Int(job), "").add(plan.links[record.link].policy.service)
+  }
+
+  orders.values()
+}
+
+// Each margin is four standard deviations.
+test "each job sends its parallel calls in a random order of its own, which the seed decides" {
+  orders = orders_of_calls(true, 1)
+  for order in ["abc", "acb", "bac", "bca", "cab", "cba"] {
+    expect (orders.count(each => each == order) - 1000).abs() <= 115
+  }
+
+  for gap in 1..10 {
+    repeats =
+      List.filled_by(6000 - gap, at => orders[at] == orders[at + gap]).count(is_same => is_same)
+    expect (repeats - 1000).abs() <= 115
+  }
+
+  expect orders == orders_of_calls(true, 1) and orders != orders_of_calls(true, 2)
+}
+
+test "calls that are made in turn keep their listed order" {
+  expect orders_of_calls(false, 1) == List.filled(6000, "abc")
+}

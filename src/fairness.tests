@@ -7,7 +7,7 @@ import ./options { Options }
 import ./plan { Plan }
 import ./report { Report }
 import ./samples { to }
-import ./scenario { CallPolicy, Client, Name, Scenario, Service }
+import ./scenario { CallPolicy, Client, Fault, Name, Scenario, Service }
 
 fn report_of(scenario: Scenario) -> Report {
   plan = Plan(scenario)
@@ -107,4 +107,63 @@ test "equal parallel calls share a scarce budget evenly, whichever is listed fir
   retries = report.paths.filter(each => each.path.size == 3).map(each => each.retries)
   expect report.services[0].retries.sent == total
   expect retries.size == slow.size and retries.all(count => fewest <= count <= most)
+}
+
+// One service calls several others in parallel. They're too slow, or they fail, or each of them
+// calls a database that has too little room. Either that room or the caller's budget is scarce.
+fn any_fan_out(seed: Int) -> Scenario {
+  var rng = random.new(seed)
+  var api = Service { name: "api", workers: 99_999, work_ms: rng.below(3), parallel_calls: true }
+  var callee = Service { ..api, work_ms: rng.below(3) }
+  var scenario = Scenario { seed }
+  trouble = rng.below(3)
+  if trouble == 0 { callee.work_ms += 20 }
+  if trouble == 2 {
+    callee.calls.push(to("db", 99))
+    scenario.services.push(Service {
+      name: "db",
+      workers: 3,
+      queue_limit: rng.below(3),
+      work_ms: 3,
+    })
+  }
+
+  if trouble != 2 or rng.chance(0.5) {
+    api.retry_budget = Allowance { percent: rng.between(10, 40), burst: rng.between(1, 10) }
+  }
+
+  backoff_ms = rng.below(3)
+  for index in 0..rng.between(2, 4) {
+    name: Name = "s{index}"
+    api.calls.push(CallPolicy { ..to(name, 10, rng.between(2, 3)), backoff_ms })
+    scenario.services.push(Service { ..callee, name })
+    if trouble == 1 {
+      scenario.faults.push(Fault { service: name, until_ms: 99_999, error_percent: 100 })
+    }
+  }
+
+  scenario.services.insert(0, api)
+  scenario.clients.push(Client {
+    name: "users",
+    per_second: 1000,
+    until_ms: 1000,
+    random_arrivals: rng.chance(0.5),
+    call: to("api", 99_999),
+  })
+
+  scenario
+}
+
+test "a parallel call fares alike wherever it's listed, whatever it competes for" {
+  var scenario = any_fan_out(each(0..60))
+  listed = report_of(scenario)
+  scenario.services[0].calls.reverse()
+  reversed = report_of(scenario)
+
+  // Each is called 1,000 times, so the margin is at least four standard deviations.
+  for index, service in listed.services {
+    if service.name == "db" { continue }
+    other = reversed.services[index]
+    expect (service.attempts - other.attempts).abs() <= 150
+  }
 }
