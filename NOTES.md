@@ -1,9 +1,7 @@
 # Notes
 
 ## Open questions
-- **Should a job's parallel calls share a scarce budget evenly?** They're sent in the order that
-  they're listed, so when they time out together, the first gets nearly all of the retries, and is
-  reported as the worse path. The alternative is a random order, as there is between requests.
+None.
 
 ## Rules that must always hold
 1. Every original request ends exactly once, as a success, a failure or a timeout.
@@ -13,6 +11,7 @@
 5. A service never runs more jobs than it has workers, or queues more than its limit.
 6. The same scenario always gives the same preview, and never a part of one.
 7. No path that's left out of a report has more extra attempts than one that's in it.
+8. The order in which a service's parallel calls are listed favors none of them.
 
 ## Other rules
 - Time is in whole milliseconds. The network takes none, and a job may take none.
@@ -22,6 +21,8 @@
 - New attempts of the same millisecond go in a random order that favors no caller, so the seed matters
   even with no random setting. Those that serve one original request go with the earliest call first.
   Timeouts, replies and the ends of work go with the earliest attempt first.
+- Each job sends its parallel calls in a random order of its own, which the seed decides. Calls that
+  are made in turn keep their listed order.
 - Queues are first in, first out. A full one rejects a new attempt at once, as a failure.
 - Nothing is ever canceled. An abandoned job keeps its place in the queue, runs, and makes and retries
   its calls. The run goes on until all such work is done, and the totals include it, though the

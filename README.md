@@ -103,7 +103,7 @@ overflow are checked at run time, where a failure gives `ErrInternal` and no rep
 
 **Only tested:**
 - That events are scheduled for the right times and happen in order, including timers and backoffs,
-  and that the order within a millisecond favors no client or route.
+  and that the order within a millisecond favors no client, route or parallel call.
 - Which replies are good: that a rejection, an injected error or a failed child call makes a failure.
 - That every job that's accepted runs to its end, even if it's abandoned, holds one worker meanwhile,
   and makes the right calls.

@@ -379,9 +379,16 @@ fn Engine.advance_job(edit self, id: AttemptId) {
   total = @plan.links_from[service].size
   if made == total or not @history.attempts[id].is_ok { return @end_job(id, service) }
 
-  until = if @plan.scenario.services[service].parallel_calls { total } else { made + 1 }
-  for next in made..until { @open_call(@plan.links_from[service][next], id, @now) }
-  @history.attempts[id].calls_made = until
+  if @plan.scenario.services[service].parallel_calls {
+    // The call that's opened first wins every tie with the others, for a budget or a queue's room.
+    var links = copy @plan.links_from[service]
+    @dice[service].shuffle(edit links)
+    for link in links { @open_call(link, id, @now) }
+    @history.attempts[id].calls_made = total
+  } else {
+    @open_call(@plan.links_from[service][made], id, @now)
+    @history.attempts[id].calls_made = made + 1
+  }
 }
 
 fn Engine.end_job(edit self, id: AttemptId, service: Size) {

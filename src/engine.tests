@@ -129,7 +129,18 @@ test "parallel calls go out together, and the job waits for the last even if one
   calls: List<CallPolicy> = [to("db", first_timeout), to("db", 50)]
   api = Service { name: "api", workers: 1, calls, parallel_calls: true }
   db = Service { name: "db", workers: 1, work_ms: 10 }
-  history = history_of([api, db], users(1, to("api", 99)))
-  expect history.times() == [(0, 0, 20), (0, 0, 10), (0, 10, 20)]
-  expect history.outcomes() == [outcome]
+  var orders = Set<Bool>()
+  for seed in 0..8 {
+    plan = Plan(Scenario { services: [api, db], clients: [users(1, to("api", 99))], seed })
+    history = run(plan, 1000)
+    is_as_listed = history.calls[1].link == plan.links_from[0][0]
+    orders.add(is_as_listed)
+
+    // If the call that times out is the one in the queue, the job doesn't wait for its reply.
+    replied_ms = if first_timeout == 5 and not is_as_listed { 10 } else { 20 }
+    expect history.times() == [(0, 0, replied_ms), (0, 0, 10), (0, 10, 20)]
+    expect history.outcomes() == [outcome]
+  }
+
+  expect orders.size == 2
 }

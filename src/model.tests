@@ -224,7 +224,9 @@ fn World.go_on(edit self, id: Int) {
   service = @settings(job.service())
   is_ok = job.is_ok and children.all(child => child.outcome == "success")
   if is_ok and children.size < service.calls.size {
-    for policy in service.calls[children.size..] {
+    var policies = copy service.calls[children.size..]
+    if service.parallel_calls { @dice[service.name].shuffle(edit policies) }
+    for policy in policies {
       @add_request(job.path, policy, id, @now)
       if not service.parallel_calls { break }
     }

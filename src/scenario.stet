@@ -26,7 +26,7 @@ pub data Service {
   work_spread_ms: Count = 0,
   // They're made in turn, and the first to fail or time out fails the job.
   calls: List<CallPolicy> = [],
-  // Whether to make them all at once instead, and wait for every one to end.
+  // Whether to make them all at once instead, in a random order, and wait for every one to end.
   parallel_calls: Bool = false,
   retry_budget: Allowance? = none,
 }

@@ -51,7 +51,7 @@ type Service struct {
 	WorkSpreadMs int64 `json:"work_spread_ms,omitempty"`
 	// Calls are made in turn, and the first to fail or time out fails the job.
 	Calls []CallPolicy `json:"calls,omitempty"`
-	// ParallelCalls makes them all at once instead, and waits for every one to end.
+	// ParallelCalls makes them all at once instead, in a random order, and waits for every one to end.
 	ParallelCalls bool `json:"parallel_calls,omitempty"`
 	// RetryBudget limits the retries that this service sends. If it's nil, only MaxAttempts does.
 	RetryBudget *RetryBudget `json:"retry_budget,omitempty"`
