@@ -20,6 +20,8 @@ test "a refusal says what's wrong, and where" {
     == `invalid_scenario: "services[0].workers": must be 1 to 1000000000`
   expect refusal(small.replace(`"until_ms"`, `"from_ms": 1001, "until_ms"`))
     == `invalid_scenario: "clients[0]": until_ms can't be before from_ms`
+  expect refusal(small.replace(`"until_ms"`, `"from_ms": 1000, "until_ms"`))
+    == `invalid_scenario: "clients[0]": until_ms can't equal from_ms, or the client would last no time`
   expect refusal(small.replace(`50}`, `50, "backoff_ms": 2, "max_backoff_ms": 1}`))
     == `invalid_scenario: "clients[0].call": max_backoff_ms can't be below backoff_ms`
   expect refusal(small.replace(`"service": "db"`, `"service": "cache"`))
@@ -46,9 +48,10 @@ test "a misspelled option is refused too" {
   expect refusal(small, `{"top_path": 3}`).starts_with("invalid_options: ")
 }
 
-test "a fault can't end before it begins, or fail more than every job" {
+test "a fault can't end before it begins, last no time, or fail more than every job" {
   (settings, message) = each(
     (`"from_ms": 2`, `"faults[0]": until_ms can't be before from_ms`),
+    (`"from_ms": 1`, `"faults[0]": until_ms can't equal from_ms, or the fault would last no time`),
     (`"error_percent": 101`, `"faults[0].error_percent": must be 0 to 100`),
   )
 

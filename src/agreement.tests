@@ -57,7 +57,7 @@ fn any_scenario(edit rng: Rng) -> Scenario {
       name: "c{index}",
       per_second: 110 * rng.below(11),
       from_ms,
-      until_ms: from_ms + rng.below(16),
+      until_ms: from_ms + rng.between(1, 15),
       call: any_policy(edit rng, entry),
       retry_budget: any_budget(edit rng),
     })
@@ -68,7 +68,7 @@ fn any_scenario(edit rng: Rng) -> Scenario {
     scenario.faults.push(Fault {
       service: "s{rng.below(count)}",
       from_ms,
-      until_ms: from_ms + rng.below(12),
+      until_ms: from_ms + rng.between(1, 11),
       delay_ms: rng.below(8),
       error_percent: if rng.chance(0.3) { 100 } else { 0 },
     })

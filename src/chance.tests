@@ -60,7 +60,7 @@ test "faults that overlap do just what one with their totals would" (seed: Int) 
     Fault {
       service: if rng.chance(0.5) { "api" } else { "db" },
       from_ms,
-      until_ms: from_ms + rng.below(20),
+      until_ms: from_ms + rng.between(1, 19),
       delay_ms: rng.below(3),
       error_percent: rng.below(60),
     }

@@ -77,7 +77,6 @@ test "a fault slows the jobs that start during it, and overlapping delays add up
   faults: List<Fault> = [
     Fault { service: "db", from_ms: 10, until_ms: 30, delay_ms: 100 },
     Fault { service: "db", from_ms: 20, until_ms: 21, delay_ms: 5 },
-    Fault { service: "db", from_ms: 30, until_ms: 30, delay_ms: 7 },
   ]
   db = Service { name: "db", workers: 9, work_ms: 1 }
   expect history_of([db], users(4, to("db", 999)), faults).times()

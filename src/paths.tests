@@ -46,7 +46,7 @@ test "a tie goes to the busier path, and then to the one that was taken first" {
 }
 
 test "a client with no requests has no path" {
-  idle = Client { ..users(0, to("db", 1, 5)), name: "idle" }
+  idle = Client { ..users(1, to("db", 1, 5)), name: "idle", per_second: 0 }
   few = Client { ..users(1, to("db", 1, 2)), name: "few" }
   expect summary(paths_of([slow_db()], [idle, few, users(5, to("db", 1, 2))]))
     == ["users>db 2", "few>db 2"]

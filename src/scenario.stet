@@ -41,7 +41,9 @@ pub data Client {
   random_arrivals: Bool = false,
   call: CallPolicy,
   retry_budget: Allowance? = none,
-} where from_ms <= until_ms, "until_ms can't be before from_ms"
+}
+  where from_ms <= until_ms, "until_ms can't be before from_ms",
+    from_ms != until_ms, "until_ms can't equal from_ms, or the client would last no time"
 
 pub data CallPolicy {
   service: Name,
@@ -67,7 +69,9 @@ pub data Fault {
   delay_ms: Count = 0,
   // The share of jobs that fail after their own work, without making their calls.
   error_percent: Percent = 0,
-} where from_ms <= until_ms, "until_ms can't be before from_ms"
+}
+  where from_ms <= until_ms, "until_ms can't be before from_ms",
+    from_ms != until_ms, "until_ms can't equal from_ms, or the fault would last no time"
 
 // Claims speak of the services and the clients as nodes: the services in order, and then the
 // clients.

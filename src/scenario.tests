@@ -10,5 +10,6 @@ test "a client makes each request that's due before its end" {
   client = Client { name: "users", per_second: 10, from_ms: 50, until_ms: 250, call }
   expect client.request_count() == 2
   expect Client { ..client, until_ms: 251 }.request_count() == 3
-  expect Client { ..client, until_ms: 50 }.request_count() == 0
+  expect Client { ..client, until_ms: 51 }.request_count() == 1
+  expect Client { ..client, per_second: 0 }.request_count() == 0
 }

@@ -99,6 +99,60 @@ func TestRefusals(t *testing.T) {
 	}
 }
 
+// Three clients make 1, 4 and 100 requests to a database that fails every job.
+func failing() Scenario {
+	client := func(name string, perSecond, maxAttempts int64) Client {
+		call := CallPolicy{Service: "db", TimeoutMs: 100, MaxAttempts: maxAttempts}
+		return Client{Name: name, PerSecond: perSecond, UntilMs: 1000, Call: call}
+	}
+	return Scenario{
+		Services: []Service{{Name: "db", Workers: 10, WorkMs: 1}},
+		Clients:  []Client{client("quiet", 1, 5), client("mid", 4, 2), client("busy", 100, 2)},
+		Faults:   []Fault{{Service: "db", UntilMs: 2000, ErrorPercent: 100}},
+	}
+}
+
+func TestAFaultOrAClientThatLastsNoTimeIsRefused(t *testing.T) {
+	const (
+		fault  = `invalid scenario: "faults[0]": until_ms can't equal from_ms, or the fault would last no time`
+		client = `invalid scenario: "clients[1]": until_ms can't equal from_ms, or the client would last no time`
+	)
+	for _, c := range []struct {
+		change  func(*Scenario)
+		message string
+	}{
+		{func(s *Scenario) { s.Faults[0] = Fault{Service: "db", ErrorPercent: 100} }, fault},
+		{func(s *Scenario) { s.Faults[0].FromMs, s.Faults[0].UntilMs = 500, 500 }, fault},
+		{func(s *Scenario) { s.Faults[0] = Fault{Service: "db"} }, fault},
+		{func(s *Scenario) { s.Clients[1].FromMs = 1000 }, client},
+		{func(s *Scenario) { s.Clients[1].PerSecond, s.Clients[1].UntilMs = 0, 0 }, client},
+	} {
+		scenario := failing()
+		c.change(&scenario)
+		report, err := Simulate(scenario, Options{})
+		if report != nil || !errors.Is(err, ErrInvalidScenario) || err.Error() != c.message {
+			t.Errorf("got %v and %v, want %s", report, err, c.message)
+		}
+	}
+}
+
+func TestOneMillisecondIsLongEnough(t *testing.T) {
+	scenario := failing()
+	scenario.Faults[0].UntilMs, scenario.Clients[1].UntilMs = 1, 1
+	client := simulate(t, scenario).Clients[1]
+	expect(t, client.Requests, Outcomes{Total: 1, Succeeded: 1})
+	expect(t, client.Retries, Retries{Sent: 1})
+}
+
+func TestAFaultOrAClientCanBeSwitchedOff(t *testing.T) {
+	scenario := failing()
+	scenario.Faults[0].ErrorPercent, scenario.Clients[1].PerSecond = 0, 0
+	report := simulate(t, scenario)
+	for i, count := range []int64{1, 0, 100} {
+		expect(t, report.Clients[i].Requests, Outcomes{Total: count, Succeeded: count})
+	}
+}
+
 func TestConcurrentCallsDontMix(t *testing.T) {
 	var group sync.WaitGroup
 	for i := int64(1); i <= 16; i++ {

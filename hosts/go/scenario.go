@@ -58,6 +58,7 @@ type Service struct {
 }
 
 // A Client makes original requests from FromMs until just before UntilMs, however earlier ones fare.
+// UntilMs has to be after FromMs. To switch a client off, set PerSecond to 0.
 type Client struct {
 	Name      string `json:"name"`
 	PerSecond int64  `json:"per_second"`
@@ -92,7 +93,8 @@ type RetryBudget struct {
 }
 
 // A Fault affects the jobs that get a worker from FromMs until just before UntilMs. Where faults
-// overlap, their delays add up, and so do their percentages.
+// overlap, their delays add up, and so do their percentages. UntilMs has to be after FromMs. To
+// switch a fault off, set DelayMs and ErrorPercent to 0.
 type Fault struct {
 	Service string `json:"service"`
 	FromMs  int64  `json:"from_ms,omitempty"`
