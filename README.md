@@ -17,7 +17,8 @@ You need Stet, Go and a C compiler.
     go run ./cmd/preview -budget 10 ../../examples/storm.json
 
 The example's database is slow from 10 s to 12 s. Retries then keep its queue full for good, as these
-lines of the first run show. In the second, retry budgets of 10% end the outage at about 16 s.
+lines of the first run show. In the second, retry budgets of 10% on the callers end the outage at
+about 16 s.
 
     time  requests that succeeded    api in  queue  auth in  queue  db in  queue
     8s    #################### 100%  1042    0      1043     0      1041   0

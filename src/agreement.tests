@@ -46,7 +46,7 @@ fn any_scenario(edit rng: Rng) -> Scenario {
         _ => any_policy(edit rng, rng.between(index + 1, count - 1)),
       ),
       parallel_calls: rng.chance(0.5),
-      retry_budget: any_budget(edit rng),
+      retry_budget: if call_count > 0 { any_budget(edit rng) } else { none },
     })
   }
 

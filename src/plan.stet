@@ -9,6 +9,7 @@ pub type Problem =
   | unknown_service(Text)
   | cycle(List<Text>)
   | long_delays(Text)
+  | budget_without_calls(Text)
 
 pub Problem is Shown {
   fn text(self) -> Text {
@@ -17,6 +18,9 @@ pub Problem is Shown {
       :unknown_service(name) => "there's no service named \"{name}\""
       :cycle(names) => "these services call each other in a cycle: {names.join(", ")}"
       :long_delays(name) => "the delays of the faults on \"{name}\" add up to over {max_number} ms"
+      :budget_without_calls(name) =>
+        "the service \"{name}\" has a retry budget but makes no calls: "
+          + "a budget limits the retries that its owner sends, so it belongs on the callers"
     }
   }
 }
@@ -102,6 +106,7 @@ pub fn Plan.new(take scenario: Scenario) -> Plan fails Problem {
 
   plan.refuse_cycles()
   plan.refuse_long_delays()
+  plan.refuse_budgets_without_calls()
   plan
 }
 
@@ -117,6 +122,15 @@ fn Plan.refuse_long_delays(self) fails Problem {
   for index, node in @fault_targets {
     delays[node] += @scenario.faults[index].delay_ms
     if delays[node] > max_number { fail :long_delays(@names[node]) }
+  }
+}
+
+// Such a budget would change nothing, and a customer would conclude that budgets don't help.
+fn Plan.refuse_budgets_without_calls(self) fails Problem {
+  for service in @scenario.services {
+    if service.retry_budget is not none and service.calls.is_empty() {
+      fail :budget_without_calls(service.name)
+    }
   }
 }
 

@@ -1,3 +1,4 @@
+import ./budget { Allowance }
 import ./scenario { Client, Fault, Name, Service }
 
 fn service(name: Name, calls: List<Name>) -> Service {
@@ -34,6 +35,13 @@ test "only a service can be called" {
 test "services and clients need names of their own" {
   expect plan_of([service("api", []), service("api", [])]) fails :repeated_name("api")
   expect plan_of([service("api", []), service("users", [])]) fails :repeated_name("users")
+}
+
+test "a budget needs a service that makes calls, even if they can't retry" {
+  retry_budget = each(Allowance { percent: 10, burst: 10 }, Allowance { percent: 0, burst: 0 })
+  (api, db) = (service("api", ["db"]), service("db", []))
+  expect plan_of([api, Service { ..db, retry_budget }]) fails :budget_without_calls("db")
+  expect plan_of([Service { ..api, retry_budget }, db]).links.size == 2
 }
 
 test "each problem has a message that a customer can act on" {

@@ -54,6 +54,7 @@ type Service struct {
 	// ParallelCalls makes them all at once instead, in a random order, and waits for every one to end.
 	ParallelCalls bool `json:"parallel_calls,omitempty"`
 	// RetryBudget limits the retries that this service sends. If it's nil, only MaxAttempts does.
+	// A service that makes no calls can't have one.
 	RetryBudget *RetryBudget `json:"retry_budget,omitempty"`
 }
 

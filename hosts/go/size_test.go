@@ -67,11 +67,11 @@ func TestEverySettingAtItsLargest(t *testing.T) {
 	scenario := chain(2, 2, policy)
 	scenario.Seed = math.MinInt64
 	scenario.Clients[0].FromMs, scenario.Clients[0].UntilMs = most-1, most
-	scenario.Clients[0].RetryBudget = budget
+	scenario.Clients[0].RetryBudget, scenario.Services[0].RetryBudget = budget, budget
 	scenario.Faults = []Fault{{Service: "s0", FromMs: most - 1, UntilMs: most, DelayMs: most}}
 	for i := range scenario.Services {
 		service := &scenario.Services[i]
-		service.WorkMs, service.WorkSpreadMs, service.QueueLimit, service.RetryBudget = most, most, &queueLimit, budget
+		service.WorkMs, service.WorkSpreadMs, service.QueueLimit = most, most, &queueLimit
 	}
 	report, err := Simulate(scenario, Options{MaxAttempts: most, TopPaths: most, IntervalMs: most, MaxSamples: most})
 	if err != nil {

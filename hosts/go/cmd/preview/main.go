@@ -22,7 +22,7 @@ func main() {
 	var options retrystorm.Options
 	flag.Int64Var(&options.IntervalMs, "interval", 2000, "the timeline's step, in `ms`")
 	var budget *retrystorm.RetryBudget
-	usage := fmt.Sprint("give every client and service a retry budget of this `percent`, and a burst of ", budgetBurst)
+	usage := fmt.Sprint("give every client, and every service that makes calls, a retry budget of this `percent`, and a burst of ", budgetBurst)
 	flag.Func("budget", usage, func(text string) error {
 		percent, err := strconv.ParseInt(text, 10, 64)
 		budget = &retrystorm.RetryBudget{Percent: percent, Burst: budgetBurst}
@@ -79,7 +79,9 @@ func setBudgets(scenario *retrystorm.Scenario, budget *retrystorm.RetryBudget) {
 		scenario.Clients[i].RetryBudget = budget
 	}
 	for i := range scenario.Services {
-		scenario.Services[i].RetryBudget = budget
+		if len(scenario.Services[i].Calls) > 0 {
+			scenario.Services[i].RetryBudget = budget
+		}
 	}
 }
 

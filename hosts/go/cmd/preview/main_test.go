@@ -2,6 +2,7 @@ package main
 
 import (
 	"encoding/json"
+	"errors"
 	"fmt"
 	"io"
 	"os"
@@ -106,6 +107,34 @@ func TestABudgetOfZeroPercentIsStillABudget(t *testing.T) {
 	_, paths, _ := strings.Cut(words, "path load attempts retries ")
 	if want := "users > api > db 1.00x 20020 10 "; !strings.HasPrefix(paths, want) {
 		t.Errorf("got %q, want %q first", paths, want)
+	}
+}
+
+func TestABudgetBelongsOnTheCallers(t *testing.T) {
+	scenario, err := load(storm)
+	if err != nil {
+		t.Fatal(err)
+	}
+	api, db := &scenario.Services[0], &scenario.Services[2]
+	db.RetryBudget = &retrystorm.RetryBudget{Percent: 10, Burst: 10}
+	const want = `invalid scenario: the service "db" has a retry budget but makes no calls: ` +
+		"a budget limits the retries that its owner sends, so it belongs on the callers"
+	_, err = retrystorm.Simulate(scenario, retrystorm.Options{})
+	if !errors.Is(err, retrystorm.ErrInvalidScenario) || err.Error() != want {
+		t.Errorf("a budget on db gave %v", err)
+	}
+	api.RetryBudget, db.RetryBudget = db.RetryBudget, nil
+	if _, err := retrystorm.Simulate(scenario, retrystorm.Options{}); err != nil {
+		t.Errorf("a budget on api gave %v", err)
+	}
+}
+
+func TestTheBudgetFlagLeavesOutServicesThatMakeNoCalls(t *testing.T) {
+	words := command(t, "-budget", "10", storm)
+	for _, want := range []string{" users 20000 16986 ", "path load attempts retries users > api > db 1.05x 21006 "} {
+		if !strings.Contains(words, want) {
+			t.Errorf("no %q in:\n%s", want, words)
+		}
 	}
 }
 
