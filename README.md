@@ -91,9 +91,10 @@ of a chain of 4,000 services. Nothing caps a call's memory, and it can't be canc
 - The event loop can't run forever.
 - For one call: after a failure or a timeout it does retry if its limit and its budget allow it, and
   otherwise ends with that outcome.
-- The report's paths are in order of extra attempts, which are a path's attempts less its client's
-  requests. A path is left out only if the list is full, and then it has no more extra attempts than
-  any that's in. Finding the paths and counting their attempts is only tested.
+- For the ranking of paths: they come in order of extra attempts, which are a path's attempts less its
+  client's requests. One that an attempt took is left out only if the list is full, and then it has no
+  more extra attempts than any that's in. Finding the paths, counting their attempts and passing the
+  list on to the report are only tested.
 - For one queue: it's first in, first out, and rejects a job only when it's full.
 
 The compiler also checks that a simulation uses no clock, file or outside randomness.
