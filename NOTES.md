@@ -6,29 +6,51 @@ None.
 ## Rules that must always hold
 1. Every original request ends exactly once, as a success, a failure or a timeout.
 2. A late reply never revives an attempt that has timed out.
-3. A retry is sent only when both its attempt limit and the service's retry budget allow it.
-4. Work goes on after its requester has given up, and all work is counted once, as useful or wasted.
+3. A retry is sent only when its attempt limit, its call's deadline and the service's retry budget all
+   allow it.
+4. Work goes on after its requester has given up, unless a service that honors deadlines drops the job
+   or leaves out its calls. All work is counted once, as useful or wasted.
 5. A service never runs more jobs than it has workers, or queues more than its limit.
 6. The same scenario always gives the same preview, and never a part of one.
 7. No path that's left out of a report has more extra attempts than one that's in it.
 8. The order in which a service's parallel calls are listed favors none of them.
+9. No attempt is sent at or after its call's deadline, and no call ends after it, whether the deadline
+   is its own or was passed down.
+10. A service that honors deadlines never starts a job that has no time left, or less than its minimum.
+11. A scenario that uses no `deadline_ms`, `honor_deadlines` or `min_time_left_ms` gives the numbers
+    that it gave before those settings existed, for the same seed.
 
 ## Other rules
 - Time is in whole milliseconds. The network takes none, and a job may take none.
 - Within a millisecond, faults begin and end first. Then come timeouts, replies, the ends of work and
-  new attempts, in that order. So a reply at the deadline is late, and a worker that's just been freed
-  can take an attempt that arrives at the same time.
+  new attempts, in that order. So a reply is late at the moment when its attempt expires, and a worker
+  that's just been freed can take an attempt that arrives at the same time.
 - New attempts of the same millisecond go in a random order that favors no caller, so the seed matters
   even with no random setting. Those that serve one original request go with the earliest call first.
   Timeouts, replies and the ends of work go with the earliest attempt first.
 - Each job sends its parallel calls in a random order of its own, which the seed decides. Calls that
   are made in turn keep their listed order.
 - Queues are first in, first out. A full one rejects a new attempt at once, as a failure.
-- Nothing is ever canceled. An abandoned job keeps its place in the queue, runs, and makes and retries
-  its calls. The run goes on until all such work is done, and the totals include it, though the
-  timeline ends when the last client stops.
-- Failures, rejections and timeouts are all retried, and the last attempt decides a call's outcome. A
-  job whose child call timed out replies with a failure.
+- Nothing is ever canceled. An abandoned job keeps its place in the queue. Unless its service honors
+  deadlines, it then runs, and makes and retries its calls. The run goes on until all such work is
+  done, and the totals include it, though the timeline ends when the last client stops.
+- Failures, rejections, drops and timeouts are all retried, and the last attempt decides a call's
+  outcome. A job whose child call timed out replies with a failure.
+- A call's `deadline_ms` runs from its first attempt, and 0 means none. An attempt expires at its
+  timeout or at that deadline, whichever is sooner, and either is an ordinary timeout.
+- A retry that would be sent at or after the deadline, given the jitter that was drawn, isn't sent, and
+  the call ends at once. The attempt limit is checked first, then the deadline, then the budget. So
+  such a retry counts as `out_of_time`, and is neither charged nor refused.
+- A deadline that no attempt or full backoff reaches changes no numbers, even with jitter.
+- At a service that honors deadlines, a job's deadline is the moment when its attempt expires. Each of
+  its calls has that deadline, or its own if that's sooner. Other services pass none down.
+- Such a service drops a job when it would get a worker, if it has no time left or less than
+  `min_time_left_ms`, and the worker goes at once to the next in the queue. Until then the job counts
+  toward the queue's limit, so one that finds the queue full is rejected, however little time it has.
+- A dropped job does no work, and replies at once with a failure. It's never a wasted job or a late
+  reply. Paths and the timeline count it as an attempt, which leaves the queue when it's dropped.
+- A job's own work is never interrupted. If its deadline has come when it would make a call, it makes
+  none, and fails. The minimum plays no part in that, and no retry counts as `out_of_time`.
 - A retry budget is the sender's: a client's, or a service's, which all of that service's calls share.
   It doesn't limit the retries that arrive.
 - The budget is asked, and charged, when an attempt fails, before the backoff. If it refuses, the call
@@ -51,6 +73,9 @@ None.
   a rate of 0, since that's how a customer switches them off.
 - A retry budget on a service that makes no calls is refused. A service that makes calls may have one
   even if none of them can retry, and so may any client.
+- A `min_time_left_ms` above 0 is refused on a service that doesn't honor deadlines.
 - `preview -budget` gives its budget to every client, and to every service that makes calls.
+- `preview -deadlines` replaces every service's `honor_deadlines` and `min_time_left_ms`, so it accepts
+  a file that has only the latter. Calls keep their own `deadline_ms`.
 - The library doesn't cap a call's memory, and the backend can't cancel a call. It's for the backend
   to limit a scenario's size and keep its options small. README.md has the figures.
