@@ -76,7 +76,7 @@ of a chain of 4,000 services. Nothing caps a call's memory, and it can't be canc
   child call ends, and its outcome never changes afterward. The report counts each request once, as
   its own client's success, failure or timeout.
 - An attempt whose timer has fired is never awaited again. A reply to it, or one that's delivered at
-  or after its policy's deadline, is noted as late and does nothing else. A call succeeds when a good
+  or after the attempt's expiry, is noted as late and does nothing else. A call succeeds when a good
   reply is delivered in time, and in no other way.
 - No call makes more attempts than its policy allows.
 - Each retry is paid for by the budget of its own sender: the client, or the service whose job made

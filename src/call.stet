@@ -7,7 +7,7 @@ pub type AttemptLimit = Int where 1 <= it <= max_number
 
 pub type Outcome = success | failure | timeout
 
-// A call is `due` while its next attempt is allowed but not sent, and `waiting` until a deadline
+// A call is `due` while its next attempt is allowed but not sent, and `waiting` until it expires
 // once it has been.
 pub type State = due | waiting(Int) | ended(Outcome)
 
@@ -69,9 +69,9 @@ pub fn Call.new(limit: AttemptLimit) -> Call {
 }
 
 // Sends the attempt that's due. A retry was paid for when it was allowed.
-pub fn Call.send(edit self, deadline: Int, edit budget: Budget) {
+pub fn Call.send(edit self, expiry: Int, edit budget: Budget) {
   require @state is :due
-  claim @sent == old @sent + 1 and @state == :waiting(deadline)
+  claim @sent == old @sent + 1 and @state == :waiting(expiry)
 
   // Retries earn nothing, or a storm would pay for itself.
   claim if @sent > 1 { budget == old budget }
@@ -79,10 +79,10 @@ pub fn Call.send(edit self, deadline: Int, edit budget: Budget) {
 
   if @sent == 0 { budget.note_first_attempt() }
   @sent += 1
-  @state = :waiting(deadline)
+  @state = :waiting(expiry)
 }
 
-// Handles the reply to an attempt. It's late from the deadline on, even if the timer hasn't fired.
+// Handles the reply to an attempt. It's late from its expiry on, even if the timer hasn't fired.
 pub fn Call.receive_reply(
   edit self,
   attempt: Int,
@@ -97,8 +97,8 @@ pub fn Call.receive_reply(
   claim follows(result, old self, self, old budget, budget)
   claim if (old self).is_over(attempt) { self == old self and budget == old budget }
 
-  :waiting(deadline) = @state else return :ignore
-  if attempt != @sent or now >= deadline { return :ignore }
+  :waiting(expiry) = @state else return :ignore
+  if attempt != @sent or now >= expiry { return :ignore }
   @close_attempt(if is_ok { :success } else { :failure }, edit budget)
 }
 

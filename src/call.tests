@@ -12,7 +12,7 @@ test "a late reply revives neither the attempt that timed out nor the next one" 
   expect call.state == :ended(:timeout)
 }
 
-test "a reply at the deadline is late, and one just before it stops the timer" {
+test "a reply at the expiry is late, and one just before it stops the timer" {
   var call = Call(3), budget = Budget(none)
   call.send(100, edit budget)
   expect call.receive_reply(1, true, 100, edit budget) == :ignore

@@ -76,7 +76,7 @@ type Engine {
   claim @history.has_true_senders(@plan)
   claim @history.keeps_attempt_limits(@plan)
   claim @history.charges_senders(@plan)
-  claim @has_true_deadlines()
+  claim @has_true_expiries()
   // A pool keeps to its own limits, and these are its service's.
   claim @stations.size == @plan.scenario.services.size and every node, station in @stations {
     service = @plan.scenario.services[node]
@@ -256,8 +256,8 @@ fn Engine.send(edit self, id: CallId) {
   if @history.attempts.size >= @max_attempts { fail TooManyAttempts { limit: @max_attempts } }
 
   link = @plan.links[@history.calls[id].link]
-  deadline = @now + link.policy.timeout_ms
-  @history.calls[id].call.send(deadline, edit @history.budgets[link.sender])
+  expiry = @now + link.policy.timeout_ms
+  @history.calls[id].call.send(expiry, edit @history.budgets[link.sender])
   @history.attempts.push(Attempt {
     call: id,
     number: @history.calls[id].call.sent,
@@ -268,7 +268,7 @@ fn Engine.send(edit self, id: CallId) {
   })
 
   attempt = AttemptId.at(@history.attempts, @history.attempts.size - 1)
-  @schedule(deadline, :time_out(attempt))
+  @schedule(expiry, :time_out(attempt))
   @admit(attempt, link.target)
 }
 

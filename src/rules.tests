@@ -42,9 +42,9 @@ test "every request ends once, and only a good reply before its timeout makes it
     expect attempts.size <= policy.max_attempts
     for at in 1..attempts.size {
       (earlier, sent_ms) = (attempts[at - 1], attempts[at].sent_ms)
-      deadline = earlier.sent_ms + policy.timeout_ms
-      expect sent_ms >= min(deadline, earlier.replied_ms)
-      expect not earlier.is_ok or earlier.replied_ms >= deadline
+      expiry = earlier.sent_ms + policy.timeout_ms
+      expect sent_ms >= min(expiry, earlier.replied_ms)
+      expect not earlier.is_ok or earlier.replied_ms >= expiry
     }
   }
 }

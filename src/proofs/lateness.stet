@@ -10,14 +10,14 @@ spec fn Engine.is_awaited(self, id: Int) -> Bool {
 }
 
 // When an attempt's time is up, by the timeout in its policy.
-spec fn Engine.deadline_of(self, id: Int) -> Int {
+spec fn Engine.expiry_of(self, id: Int) -> Int {
   attempt = @history.attempts.get(id) else return 0
   record = @history.calls.get(Int(attempt.call)) else return 0
   link = @plan.links.get(Int(record.link)) else return 0
   attempt.sent_ms + link.policy.timeout_ms
 }
 
-spec fn Engine.is_late(self, id: Int) -> Bool { not @is_awaited(id) or @now >= @deadline_of(id) }
+spec fn Engine.is_late(self, id: Int) -> Bool { not @is_awaited(id) or @now >= @expiry_of(id) }
 
 // Whether this attempt's reply has been marked as late, and all else is as it was.
 spec fn Engine.only_noted_late(self, id: Int, was: Engine) -> Bool {
@@ -29,13 +29,13 @@ spec fn Engine.only_noted_late(self, id: Int, was: Engine) -> Bool {
 }
 
 // Each attempt has been sent by its call, which waits for the latest until just that one's
-// deadline.
-spec fn Engine.has_true_deadlines(self) -> Bool {
+// expiry.
+spec fn Engine.has_true_expiries(self) -> Bool {
   every id, attempt in @history.attempts {
     @history.calls.get(Int(attempt.call)) is some(record)
       and attempt.number <= record.call.sent
-      and if attempt.number == record.call.sent and record.call.state is :waiting(deadline) {
-        deadline == @deadline_of(id)
+      and if attempt.number == record.call.sent and record.call.state is :waiting(expiry) {
+        expiry == @expiry_of(id)
       }
   }
 }
