@@ -94,6 +94,18 @@ pub fn any_random_scenario(edit rng: Rng, seed: Int) -> Scenario {
   scenario
 }
 
+pub fn with_deadlines(take scenario: Scenario, edit rng: Rng) -> Scenario {
+  for edit service in scenario.services {
+    for edit call in service.calls { call.deadline_ms = rng.below(2) * rng.between(1, 20) }
+  }
+
+  for edit client in scenario.clients {
+    client.call.deadline_ms = rng.below(2) * rng.between(1, 30)
+  }
+
+  scenario
+}
+
 fn expect_outcomes(got: Outcomes, requests: [Request]) {
   expect got.total == requests.size
   expect got.succeeded == requests.count(request => request.outcome == "success")
@@ -110,7 +122,8 @@ fn work_of(jobs: [Job]) -> Work {
 }
 
 fn retries_of(world: World, name: Str) -> Retries {
-  Retries { sent: world.wallets[name].sent, refused: world.wallets[name].refused }
+  wallet = world.wallets[name]
+  Retries { sent: wallet.sent, refused: wallet.refused, out_of_time: wallet.out_of_time }
 }
 
 fn requests_of(world: World, client: Str) -> List<Request> {
@@ -199,4 +212,15 @@ test "the report is the model's" (seed: Int) {
 test "the report is the model's with random settings too" (seed: Int) {
   var rng = random.new(seed)
   expect_agreement(any_random_scenario(edit rng, seed), rng.between(1, 7))
+}
+
+test "the report is the model's with deadlines too" (seed: Int) {
+  var rng = random.new(seed)
+  scenario = if rng.chance(0.5) {
+    any_scenario(edit rng)
+  } else {
+    any_random_scenario(edit rng, seed)
+  }
+
+  expect_agreement(with_deadlines(scenario, edit rng), rng.between(1, 7))
 }

@@ -18,6 +18,8 @@ pub type Budget {
   pub readonly first_attempts: Size = 0,
   pub readonly retries: Size = 0,
   pub readonly refusals: Size = 0,
+  // The retries that a deadline stopped before the budget was asked.
+  pub readonly out_of_time: Size = 0,
 }
   // However badly things go, retries add no more than the burst and the agreed share of the load.
   claim if @allowance is some(allowed) {
@@ -47,6 +49,8 @@ pub fn Budget.note_first_attempt(edit self) {
     @hundredths = min(@hundredths + allowed.percent, 100 * allowed.burst)
   }
 }
+
+pub fn Budget.note_out_of_time(edit self) { @out_of_time += 1 }
 
 // Pays for one retry, or returns false if it can't.
 pub fn Budget.pay_for_retry(edit self) -> Bool {

@@ -1,7 +1,9 @@
 // The life of one call, as its sender sees it: attempts, one at a time, and then an outcome. An
 // original request is a call too.
 
+import random { Rng }
 import ./budget { Budget, max_number }
+import ./scenario { CallPolicy, Positive }
 
 pub type AttemptLimit = Int where 1 <= it <= max_number
 
@@ -11,17 +13,18 @@ pub type Outcome = success | failure | timeout
 // once it has been.
 pub type State = due | waiting(Int) | ended(Outcome)
 
-// What the sender has to do about a reply or a timeout.
-pub type Step = ignore | retry | end(Outcome)
+// What the sender has to do about a reply or a timeout. A retry has the time at which to send it.
+pub type Step = ignore | retry(Int) | end(Outcome)
 
 // Attempts are numbered from 1, so `sent` is also the number of the latest.
 pub type Call {
   pub readonly limit: AttemptLimit,
+  pub readonly deadline: Int?,
   pub readonly sent: Size,
   pub readonly state: State,
 }
   claim @sent <= @limit and (@sent < @limit or @state is not :due)
-  claim every method { @limit == old @limit }
+  claim every method { @limit == old @limit and @deadline == old @deadline }
   // An outcome is final.
   claim every method {
     if old @state is :ended(_) { self == old self }
@@ -44,10 +47,24 @@ pub spec fn Call.is_over(self, attempt: Int) -> Bool {
 // The retries that have been allowed, of which the last may still be due.
 pub spec fn Call.retries(self) -> Int { max(@sent + Int(@state is :due) - 1, 0) }
 
+pub spec fn Call.is_before_deadline(self, at_ms: Int) -> Bool {
+  if @deadline is some(deadline) { at_ms < deadline }
+}
+
+// When a retry would be sent, if the awaited attempt failed now.
+spec fn Call.retry_time(self, now: Int, policy: CallPolicy, dice: Rng) -> Int {
+  var rolled = dice
+  wait_ms = policy.draw_wait(@sent, edit rolled)
+  now + wait_ms
+}
+
 // The step that has to follow when the awaited attempt has this outcome.
-spec fn Call.step_after(self, outcome: Outcome, budget: Budget) -> Step {
-  if outcome != :success and @sent < @limit and budget.allows_retry() {
-    :retry
+spec fn Call.step_after(self, outcome: Outcome, retry_ms: Int, budget: Budget) -> Step {
+  if outcome != :success
+      and @sent < @limit
+      and @is_before_deadline(retry_ms)
+      and budget.allows_retry() {
+    :retry(retry_ms)
   } else {
     :end(outcome)
   }
@@ -57,16 +74,28 @@ spec fn Call.step_after(self, outcome: Outcome, budget: Budget) -> Step {
 spec fn follows(step: Step, was: Call, now: Call, budget_was: Budget, budget: Budget) -> Bool {
   now.sent == was.sent and budget.first_attempts == budget_was.first_attempts and match step {
     :ignore => now == was and budget == budget_was
-    :retry => now.state is :due and budget.retries == budget_was.retries + 1
+    :retry(_) => now.state is :due and budget.retries == budget_was.retries + 1
     :end(outcome) => now.state == :ended(outcome) and budget.retries == budget_was.retries
   }
 }
 
-pub fn Call.new(limit: AttemptLimit) -> Call {
-  claim result.limit == limit and result.sent == 0 and result.state is :due
+pub fn Call.new(limit: AttemptLimit, deadline: Int? = none) -> Call {
+  claim result.limit == limit and result.deadline == deadline
+  claim result.sent == 0 and result.state is :due
 
-  Call { limit, sent: 0, state: :due }
+  Call { limit, deadline, sent: 0, state: :due }
 }
+
+// When an attempt that's sent at this time expires.
+pub fn Call.expiry(self, sent_ms: Int, timeout_ms: Positive) -> Int {
+  if @deadline is some(deadline) {
+    min(sent_ms + timeout_ms, deadline)
+  } else {
+    sent_ms + timeout_ms
+  }
+}
+
+fn Call.is_too_late(self, at_ms: Int) -> Bool { @deadline is some(deadline) and at_ms >= deadline }
 
 // Sends the attempt that's due. A retry was paid for when it was allowed.
 pub fn Call.send(edit self, expiry: Int, edit budget: Budget) {
@@ -88,39 +117,68 @@ pub fn Call.receive_reply(
   attempt: Int,
   is_ok: Bool,
   now: Int,
+  policy: CallPolicy,
+  edit dice: Rng,
   edit budget: Budget,
 ) -> Step {
   spec is_in_time = attempt == old @sent and old @state is :waiting(limit) and now < limit
   spec outcome = if is_ok { Outcome.success } else { Outcome.failure }
+  spec retry_ms = (old self).retry_time(now, policy, old dice)
 
-  claim result == if is_in_time { (old self).step_after(outcome, old budget) } else { :ignore }
+  claim result
+    == if is_in_time { (old self).step_after(outcome, retry_ms, old budget) } else { :ignore }
   claim follows(result, old self, self, old budget, budget)
   claim if (old self).is_over(attempt) { self == old self and budget == old budget }
 
   :waiting(expiry) = @state else return :ignore
   if attempt != @sent or now >= expiry { return :ignore }
-  @close_attempt(if is_ok { :success } else { :failure }, edit budget)
+  @close_attempt(if is_ok { :success } else { :failure }, now, policy, edit dice, edit budget)
 }
 
 // Handles an attempt's timer, which means nothing if the reply came first.
-pub fn Call.time_out(edit self, attempt: Int, edit budget: Budget) -> Step {
+pub fn Call.time_out(
+  edit self,
+  attempt: Int,
+  now: Int,
+  policy: CallPolicy,
+  edit dice: Rng,
+  edit budget: Budget,
+) -> Step {
   spec is_awaited = attempt == old @sent and old @state is :waiting(_)
+  spec retry_ms = (old self).retry_time(now, policy, old dice)
 
-  claim result == if is_awaited { (old self).step_after(:timeout, old budget) } else { :ignore }
+  claim result
+    == if is_awaited { (old self).step_after(:timeout, retry_ms, old budget) } else { :ignore }
   claim follows(result, old self, self, old budget, budget)
   claim if attempt <= @sent { @is_over(attempt) }
 
   if attempt != @sent or @state is not :waiting(_) { return :ignore }
-  @close_attempt(:timeout, edit budget)
+  @close_attempt(:timeout, now, policy, edit dice, edit budget)
 }
 
-fn Call.close_attempt(edit self, outcome: Outcome, edit budget: Budget) -> Step {
+fn Call.close_attempt(
+  edit self,
+  outcome: Outcome,
+  now: Int,
+  policy: CallPolicy,
+  edit dice: Rng,
+  edit budget: Budget,
+) -> Step {
   proved require @state is :waiting(_)
 
-  // The budget comes last, so that it isn't charged for a retry that the limit rules out.
-  if outcome != :success and @sent < @limit and budget.pay_for_retry() {
-    @state = :due
-    return :retry
+  if outcome != :success and @sent < @limit {
+    // Jitter is drawn before the budget is asked only if the deadline depends on it. Otherwise a
+    // refused retry draws none, so a deadline that's far off leaves a seed's numbers as they were.
+    is_near_deadline = @is_too_late(now + policy.backoff(@sent))
+    drawn_ms: Int? = if is_near_deadline { policy.draw_wait(@sent, edit dice) } else { none }
+
+    // The budget comes last, so that it isn't charged for a retry that's ruled out anyway.
+    if drawn_ms is some(wait_ms) and @is_too_late(now + wait_ms) {
+      budget.note_out_of_time()
+    } else if budget.pay_for_retry() {
+      @state = :due
+      return :retry(now + (drawn_ms else policy.draw_wait(@sent, edit dice)))
+    }
   }
 
   @state = :ended(outcome)

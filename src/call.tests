@@ -1,23 +1,36 @@
+import random
 import ./budget { Allowance }
+import ./samples { to }
+
+// These are for a call with no backoff, which is retried at once.
+fn Call.expire(edit self, attempt: Int, now: Int, edit budget: Budget) -> Step {
+  var dice = random.new(0)
+  @time_out(attempt, now, to("db", 100), edit dice, edit budget)
+}
+
+fn Call.reply(edit self, attempt: Int, is_ok: Bool, now: Int, edit budget: Budget) -> Step {
+  var dice = random.new(0)
+  @receive_reply(attempt, is_ok, now, to("db", 100), edit dice, edit budget)
+}
 
 test "a late reply revives neither the attempt that timed out nor the next one" {
   var call = Call(2), budget = Budget(none)
   call.send(100, edit budget)
-  expect call.time_out(1, edit budget) == :retry
-  expect call.receive_reply(1, true, 110, edit budget) == :ignore
+  expect call.expire(1, 100, edit budget) == :retry(100)
+  expect call.reply(1, true, 110, edit budget) == :ignore
   call.send(220, edit budget)
-  expect call.receive_reply(1, true, 130, edit budget) == :ignore
-  expect call.time_out(2, edit budget) == :end(:timeout)
-  expect call.receive_reply(2, true, 230, edit budget) == :ignore
+  expect call.reply(1, true, 130, edit budget) == :ignore
+  expect call.expire(2, 220, edit budget) == :end(:timeout)
+  expect call.reply(2, true, 230, edit budget) == :ignore
   expect call.state == :ended(:timeout)
 }
 
 test "a reply at the expiry is late, and one just before it stops the timer" {
   var call = Call(3), budget = Budget(none)
   call.send(100, edit budget)
-  expect call.receive_reply(1, true, 100, edit budget) == :ignore
-  expect call.receive_reply(1, true, 99, edit budget) == :end(:success)
-  expect call.time_out(1, edit budget) == :ignore
+  expect call.reply(1, true, 100, edit budget) == :ignore
+  expect call.reply(1, true, 99, edit budget) == :end(:success)
+  expect call.expire(1, 100, edit budget) == :ignore
 }
 
 test "a retry needs both the attempt limit and the budget" {
@@ -25,9 +38,9 @@ test "a retry needs both the attempt limit and the budget" {
   burst = each(0, 1)
   var call = Call(limit), budget = Budget(Allowance { percent: 0, burst })
   call.send(100, edit budget)
-  step = call.receive_reply(1, false, 5, edit budget)
+  step = call.reply(1, false, 5, edit budget)
   if limit == 2 and burst == 1 {
-    expect step == :retry and budget.hundredths == 0
+    expect step == :retry(5) and budget.hundredths == 0
   } else {
     expect step == :end(:failure) and budget.hundredths == 100 * burst
   }
@@ -36,7 +49,18 @@ test "a retry needs both the attempt limit and the budget" {
 test "the last attempt decides the outcome" {
   var call = Call(2), budget = Budget(none)
   call.send(100, edit budget)
-  expect call.time_out(1, edit budget) == :retry
+  expect call.expire(1, 100, edit budget) == :retry(100)
   call.send(200, edit budget)
-  expect call.receive_reply(2, false, 150, edit budget) == :end(:failure)
+  expect call.reply(2, false, 150, edit budget) == :end(:failure)
+}
+
+test "the attempt limit is checked first, then the deadline, and then the budget" {
+  (limit, deadline, burst, refusals, out_of_time) =
+    each((1, 100, 0, 0, 0), (2, 100, 0, 0, 1), (2, 100, 1, 0, 1), (2, 101, 0, 1, 0))
+
+  var call = Call(limit, deadline), budget = Budget(Allowance { percent: 0, burst })
+  call.send(100, edit budget)
+  expect call.expire(1, 100, edit budget) == :end(:timeout)
+  expect (budget.refusals, budget.out_of_time, budget.hundredths)
+    == (refusals, out_of_time, 100 * burst)
 }

@@ -238,7 +238,9 @@ fn Engine.open_call(edit self, link: LinkId, parent: AttemptId?, opened_ms: Int)
   // Each call will make at least one attempt, so this only refuses sooner what `send` would.
   if @history.calls.size >= @max_attempts { fail TooManyAttempts { limit: @max_attempts } }
 
-  call = Call(@plan.links[link].policy.max_attempts)
+  policy = @plan.links[link].policy
+  deadline: Int? = if policy.deadline_ms > 0 { opened_ms + policy.deadline_ms } else { none }
+  call = Call(policy.max_attempts, deadline)
   request = if parent is some(job) {
     @history.calls[@history.attempts[job].call].request
   } else {
@@ -256,7 +258,7 @@ fn Engine.send(edit self, id: CallId) {
   if @history.attempts.size >= @max_attempts { fail TooManyAttempts { limit: @max_attempts } }
 
   link = @plan.links[@history.calls[id].link]
-  expiry = @now + link.policy.timeout_ms
+  expiry = @history.calls[id].call.expiry(@now, link.policy.timeout_ms)
   @history.calls[id].call.send(expiry, edit @history.budgets[link.sender])
   @history.attempts.push(Attempt {
     call: id,
@@ -278,8 +280,14 @@ fn Engine.time_out(edit self, id: AttemptId) {
   claim if succeeds { @events_left() <= (old self).events_left() }
 
   attempt = @history.attempts[id]
-  sender = @link_of(attempt.call).sender
-  step = @history.calls[attempt.call].call.time_out(attempt.number, edit @history.budgets[sender])
+  link = @plan.links[@history.calls[attempt.call].link]
+  step = @history.calls[attempt.call].call.time_out(
+    attempt.number,
+    @now,
+    link.policy,
+    edit @dice[link.sender],
+    edit @history.budgets[link.sender],
+  )
 
   // The other calls are as they were. Without this step, the proof needs a long search.
   prove every other in 0..@history.calls.size {
@@ -295,15 +303,21 @@ fn Engine.deliver_reply(edit self, id: AttemptId) {
   claim if succeeds { @events_left() <= (old self).events_left() }
 
   attempt = @history.attempts[id]
-  sender = @link_of(attempt.call).sender
-  edit call = @history.calls[attempt.call].call
-  step = call.receive_reply(attempt.number, attempt.is_ok, @now, edit @history.budgets[sender])
+  link = @plan.links[@history.calls[attempt.call].link]
+  step = @history.calls[attempt.call].call.receive_reply(
+    attempt.number,
+    attempt.is_ok,
+    @now,
+    link.policy,
+    edit @dice[link.sender],
+    edit @history.budgets[link.sender],
+  )
   @history.attempts[id].was_in_time = step != :ignore
   @follow(attempt.call, step)
 }
 
 fn Engine.follow(edit self, id: CallId, step: Step) {
-  claim if step is :retry and (old self).waits_for(Int(id), :send(id)) { @is_tracked(Int(id)) }
+  claim if step is :retry(_) and (old self).waits_for(Int(id), :send(id)) { @is_tracked(Int(id)) }
   claim if succeeds {
     @events_left() <= (old self).events_left() + Int(step != :ignore)
   }
@@ -311,16 +325,9 @@ fn Engine.follow(edit self, id: CallId, step: Step) {
   record = @history.calls[id]
   match step {
     :ignore => {}
-    :retry => @schedule_retry(id)
+    :retry(at_ms) => @schedule_send(at_ms, id)
     :end(outcome) => if record.parent is some(parent) { @end_child(parent, outcome is :success) }
   }
-}
-
-fn Engine.schedule_retry(edit self, id: CallId) {
-  link = @plan.links[@history.calls[id].link]
-  backoff = link.policy.backoff(@history.calls[id].call.sent)
-  wait_ms = if link.policy.jitter { @dice[link.sender].between(0, backoff) } else { backoff }
-  @schedule_send(@now + wait_ms, id)
 }
 
 // The service's side.

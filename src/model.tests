@@ -13,6 +13,7 @@ pub data Request {
   parent: Int?,
   born: Int,
   send_at: Int?,
+  deadline: Int = Int.max_value(),
   tries: Int = 0,
   awaited: Int? = none,
   outcome: Text = "",
@@ -37,7 +38,13 @@ pub data Job {
   built_on: List<Int> = [],
 }
 
-pub data Wallet { allowance: Allowance?, hundredths: Int, sent: Int = 0, refused: Int = 0 }
+pub data Wallet {
+  allowance: Allowance?,
+  hundredths: Int,
+  sent: Int = 0,
+  refused: Int = 0,
+  out_of_time: Int = 0,
+}
 
 pub data World {
   scenario: Scenario,
@@ -109,7 +116,11 @@ fn World.count(self, name: Str, phase: Phase) -> Int {
 fn World.step(edit self) -> Bool {
   expired = @requests.filter_map(request => {
     id = try request.awaited
-    if @jobs[id].sent + request.policy.timeout_ms == @now { id } else { none }
+    if @jobs[id].sent + request.policy.timeout_ms == @now or request.deadline == @now {
+      id
+    } else {
+      none
+    }
   })
 
   if expired.min() is some(id) {
@@ -162,6 +173,10 @@ fn World.send(edit self, id: Int) {
     awaited: @jobs.size,
   }
 
+  if request.tries == 0 and request.policy.deadline_ms != 0 {
+    @requests[id].deadline = @now + request.policy.deadline_ms
+  }
+
   @jobs.push(Job { request: id, path: request.path, is_retry: request.tries > 0, sent: @now })
   service = @settings(request.policy.service)
   @fill_workers(service)
@@ -193,16 +208,24 @@ fn World.hear(edit self, id: Int, outcome: Str) {
   policy = request.policy
   if outcome != "success" and request.tries < policy.max_attempts {
     edit wallet = @wallets[request.sender()]
-    if wallet.allowance is none or wallet.hundredths >= 100 {
-      wallet.hundredths -= 100
-      doubled = policy.backoff_ms * Int(2).pow(request.tries - 1)
-      var wait = min(doubled, policy.max_backoff_ms else policy.backoff_ms)
-      if policy.jitter { wait = @dice[request.sender()].below(wait + 1) }
-      @requests[at].send_at = @now + wait
-      return
+    can_pay = wallet.allowance is none or wallet.hundredths >= 100
+    doubled = policy.backoff_ms * Int(2).pow(request.tries - 1)
+    var wait = min(doubled, policy.max_backoff_ms else policy.backoff_ms)
+
+    // Jitter is drawn only if it can make a difference.
+    if policy.jitter and (can_pay or @now + wait >= request.deadline) {
+      wait = @dice[request.sender()].below(wait + 1)
     }
 
-    wallet.refused += 1
+    if @now + wait >= request.deadline {
+      wallet.out_of_time += 1
+    } else if can_pay {
+      wallet.hundredths -= 100
+      @requests[at].send_at = @now + wait
+      return
+    } else {
+      wallet.refused += 1
+    }
   }
 
   @requests[at].outcome = outcome

@@ -35,8 +35,9 @@ pub data ServiceReport {
 // A job holds its worker for its own work, and then while it's blocked on its calls.
 pub data Work { jobs: Int = 0, work_ms: Int = 0, blocked_ms: Int = 0 }
 
-// The retries that a service or a client sent, and those that only its budget stopped.
-pub data Retries { sent: Int, refused: Int }
+// The retries that a service or a client sent, those that only its budget stopped, and those that
+// the attempt limit allowed and a deadline stopped.
+pub data Retries { sent: Int, refused: Int, out_of_time: Int = 0 }
 
 pub fn Report.new(plan: Plan, history: History, options: Options) -> Report {
   // Each original request is counted once, for its own client and under its own outcome.
@@ -138,5 +139,6 @@ fn ServiceReport.add(edit self, attempt: Attempt, is_useful: Bool) {
 }
 
 fn retries_of(history: History, node: Int) -> Retries {
-  Retries { sent: history.budgets[node].retries, refused: history.budgets[node].refusals }
+  budget = history.budgets[node]
+  Retries { sent: budget.retries, refused: budget.refusals, out_of_time: budget.out_of_time }
 }

@@ -1,6 +1,7 @@
 // What the backend supplies, as it's written in JSON. plan.stet checks how the parts fit together.
 
 import json { Json }
+import random { Rng }
 import ./budget { Allowance, Count, max_number }
 import ./call { AttemptLimit }
 
@@ -49,6 +50,8 @@ pub data CallPolicy {
   service: Name,
   // For each attempt, including its time in the queue.
   timeout_ms: Positive,
+  // For the whole call, from its first attempt, including its backoffs. With 0, there's none.
+  deadline_ms: Count = 0,
   // This counts the first attempt, so 1 means no retries.
   max_attempts: AttemptLimit = 1,
   // The wait before the first retry. It doubles for each later one, up to max_backoff_ms, and stays
@@ -106,4 +109,12 @@ pub fn CallPolicy.backoff(self, failures: Int) -> Int {
   }
 
   wait
+}
+
+// The wait that a retry really has, which is drawn from its backoff if the policy has jitter.
+pub fn CallPolicy.draw_wait(self, failures: Int, edit dice: Rng) -> Int {
+  claim 0 <= result <= @backoff(failures) and (@jitter or result == @backoff(failures))
+
+  backoff = @backoff(failures)
+  if @jitter { dice.between(0, backoff) } else { backoff }
 }

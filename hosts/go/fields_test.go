@@ -27,7 +27,7 @@ func everySetting() (Scenario, Options) {
 		}},
 		Clients: []Client{{
 			Name: "users", PerSecond: 120, FromMs: 100, UntilMs: 2000, RandomArrivals: true,
-			Call:        CallPolicy{Service: "api", TimeoutMs: 40, MaxAttempts: 2},
+			Call:        CallPolicy{Service: "api", TimeoutMs: 40, DeadlineMs: 39, MaxAttempts: 2},
 			RetryBudget: &RetryBudget{Percent: 15, Burst: 9},
 		}},
 		Faults: []Fault{{Service: "db", FromMs: 600, UntilMs: 1100, DelayMs: 3, ErrorPercent: 35}},
@@ -51,7 +51,7 @@ const (
 		}],
 		"clients": [{
 			"name": "users", "per_second": 120, "from_ms": 100, "until_ms": 2000, "random_arrivals": true,
-			"call": {"service": "api", "timeout_ms": 40, "max_attempts": 2},
+			"call": {"service": "api", "timeout_ms": 40, "deadline_ms": 39, "max_attempts": 2},
 			"retry_budget": {"percent": 15, "burst": 9}
 		}],
 		"faults": [{"service": "db", "from_ms": 600, "until_ms": 1100, "delay_ms": 3, "error_percent": 35}],

@@ -46,10 +46,12 @@ type Work struct {
 	BlockedMs int64 `json:"blocked_ms"`
 }
 
-// Retries counts those that a service or a client sent, and those that only its budget stopped.
+// Retries counts those that a service or a client sent, those that only its budget stopped, and
+// those that the attempt limit allowed and a deadline stopped.
 type Retries struct {
-	Sent    int64 `json:"sent"`
-	Refused int64 `json:"refused"`
+	Sent      int64 `json:"sent"`
+	Refused   int64 `json:"refused"`
+	OutOfTime int64 `json:"out_of_time"`
 }
 
 // A PathReport is about the attempts that reached a service by one path.

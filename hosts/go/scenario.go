@@ -76,6 +76,9 @@ type CallPolicy struct {
 	Service string `json:"service"`
 	// TimeoutMs is for each attempt, including its time in the queue.
 	TimeoutMs int64 `json:"timeout_ms"`
+	// DeadlineMs is for the whole call, from its first attempt, including its backoffs. An attempt
+	// times out then at the latest, and no retry is sent from then on. A zero means none.
+	DeadlineMs int64 `json:"deadline_ms,omitempty"`
 	// MaxAttempts counts the first attempt, so 1 means no retries. A zero means 1.
 	MaxAttempts int64 `json:"max_attempts,omitempty"`
 	// BackoffMs is the wait before the first retry. It doubles for each later one, up to

@@ -9,12 +9,13 @@ spec fn Engine.is_awaited(self, id: Int) -> Bool {
     and not record.call.is_over(attempt.number)
 }
 
-// When an attempt's time is up, by the timeout in its policy.
+// When an attempt's time is up, by the timeout in its policy or its call's deadline.
 spec fn Engine.expiry_of(self, id: Int) -> Int {
   attempt = @history.attempts.get(id) else return 0
   record = @history.calls.get(Int(attempt.call)) else return 0
   link = @plan.links.get(Int(record.link)) else return 0
-  attempt.sent_ms + link.policy.timeout_ms
+  timeout = attempt.sent_ms + link.policy.timeout_ms
+  min(timeout, record.call.deadline else timeout)
 }
 
 spec fn Engine.is_late(self, id: Int) -> Bool { not @is_awaited(id) or @now >= @expiry_of(id) }
