@@ -96,6 +96,8 @@ pub fn any_random_scenario(edit rng: Rng, seed: Int) -> Scenario {
 
 pub fn with_deadlines(take scenario: Scenario, edit rng: Rng) -> Scenario {
   for edit service in scenario.services {
+    service.honor_deadlines = rng.chance(0.7)
+    if service.honor_deadlines { service.min_time_left_ms = rng.below(2) * rng.below(9) }
     for edit call in service.calls { call.deadline_ms = rng.below(2) * rng.between(1, 20) }
   }
 
@@ -143,9 +145,10 @@ fn expect_totals(report: Report, world: World) {
       name: service.name,
       attempts: jobs.size,
       rejected: jobs.count(job => job.is_rejected),
+      dropped: jobs.count(job => job.is_dropped),
       useful: work_of(jobs.filter(job => job.is_useful)),
-      wasted: work_of(jobs.filter(job => not job.is_useful and not job.is_rejected)),
-      late_replies: jobs.count(job => job.is_late),
+      wasted: work_of(jobs.filter(job => not (job.is_useful or job.is_rejected or job.is_dropped))),
+      late_replies: jobs.count(job => job.is_late and not job.is_dropped),
       retries: retries_of(world, service.name),
     }
   }

@@ -7,9 +7,10 @@ import ./engine
 import ./history { History }
 import ./options { Options }
 import ./plan { Plan }
-import ./report { Report, Retries, Work }
+import ./report { Report, Retries, ServiceReport, Work }
 import ./samples { to, users }
-import ./scenario { CallPolicy, Client, Fault, Scenario, Service }
+import ./scenario { CallPolicy, Client, Fault, Positive, Scenario, Service }
+import ./timeline { Sample }
 
 fn run(scenario: Scenario) -> (History, Report) {
   plan = Plan(scenario)
@@ -91,4 +92,70 @@ test "a deadline that's far off changes no numbers" (seed: Int) {
   }
 
   expect run(scenario).1 == usual
+}
+
+// Five requests, 10 ms apart, reach a worker that needs 100 ms for each.
+fn crowded(call: CallPolicy, min_time_left_ms: Count = 0, queue_limit: Count? = none) -> Scenario {
+  db = Service {
+    name: "db",
+    workers: 1,
+    queue_limit,
+    work_ms: 100,
+    honor_deadlines: true,
+    min_time_left_ms,
+  }
+
+  Scenario { services: [db], clients: [users(5, call)] }
+}
+
+test "a job is dropped if it has no time left, or less than the minimum" {
+  (minimum, ended, useful, wasted, dropped, late_replies) = each(
+    (0, (1, 0, 4), 1, 1, 3, 1),
+    (60, (1, 2, 2), 1, 1, 3, 1),
+    (100, (1, 4, 0), 1, 0, 4, 0),
+    (130, (1, 4, 0), 1, 0, 4, 0),
+    (131, (0, 5, 0), 0, 0, 5, 0),
+  )
+
+  (_, report) = run(crowded(to("db", 130), Count(minimum)))
+  expect outcomes(report) == ended
+  expect report.services[0] == ServiceReport {
+    name: "db",
+    attempts: 5,
+    dropped,
+    useful: Work { jobs: useful, work_ms: 100 * useful },
+    wasted: Work { jobs: wasted, work_ms: 100 * wasted },
+    late_replies,
+    retries: Retries { sent: 0, refused: 0 },
+  }
+}
+
+test "a stale job keeps its place in the queue, and counts toward its limit" {
+  (_, report) = run(crowded(to("db", 15), queue_limit: 2))
+  db = report.services[0]
+  expect outcomes(report) == (0, 2, 3)
+  expect (db.wasted.jobs, db.dropped, db.rejected) == (1, 2, 2)
+}
+
+test "a job is dropped at the moment when its attempt expires, by its timeout or its deadline" {
+  (ms, started_ms) = each((90, [0, 100, 100, 200, 200]), (91, [0, 100, 200, 200, 200]))
+  call = each(to("db", Positive(ms)), CallPolicy { ..to("db", 999), deadline_ms: Count(ms) })
+  (history, _) = run(crowded(call))
+  expect history.attempts.map(attempt => attempt.started_ms) == started_ms
+}
+
+test "a sender that's still waiting may retry a dropped attempt" {
+  (history, report) = run(crowded(CallPolicy { ..to("db", 130, 2), backoff_ms: 5 }, 100))
+  expect history.attempts.map(attempt => attempt.sent_ms) == [0, 10, 20, 30, 40, 105, 105, 105, 105]
+  expect outcomes(report) == (2, 3, 0) and report.services[0].dropped == 7
+}
+
+test "paths and the timeline count a dropped attempt, which leaves the queue when it's dropped" {
+  var scenario = crowded(to("db", 15))
+  scenario.clients.push(Client { name: "idle", per_second: 0, until_ms: 150, call: to("db", 1) })
+  plan = Plan(scenario)
+  report = Report(plan, engine.run(plan, 1000), Options { interval_ms: 50 })
+  expect report.paths.map(each => (each.attempts, each.wasted_ms)) == [(5, 100)]
+  expect report.timeline.map(each => each.services[0])
+    == [Sample { attempts: 5, queued: 4 }, Sample { queued: 4 }, Sample {}]
 }

@@ -5,7 +5,7 @@ part proofs/ending, proofs/lateness
 import random
 import ./budget { Budget }
 import ./call { Call, Step }
-import ./history { Attempt, AttemptId, CallId, CallRecord, History }
+import ./history { Attempt, AttemptId, CallId, CallRecord, Fate, History }
 import ./plan { Link, LinkId, Plan }
 import ./pool { Pool }
 import ./scenario { Positive }
@@ -345,14 +345,51 @@ fn Engine.admit(edit self, id: AttemptId, service: Size) {
   claim @events_left() <= (old self).events_left() + 2
 
   match @stations[service].pool.admit(id) {
-    :started => @start_job(id, service)
+    :started => @offer_worker(id, service)
     :queued => {}
-    :rejected => {
-      @history.attempts[id].is_rejected = true
-      @history.attempts[id].is_ok = false
-      @schedule(@now, :reply(id))
-    }
+    :rejected => @turn_away(id, :rejected)
   }
+}
+
+// Gives a worker to this job, or if that's dropped, to the first in the queue that isn't.
+fn Engine.offer_worker(edit self, first: AttemptId, service: Size) {
+  claim @events_left() <= (old self).events_left() + 2
+
+  var id = first
+  while @is_stale(id) {
+    @turn_away(id, :dropped)
+    id = @stations[service].pool.release() else return
+  }
+
+  @start_job(id, service)
+}
+
+// A job has a deadline only if its service honors them.
+fn Engine.deadline_of(self, id: AttemptId) -> Int? {
+  attempt = @history.attempts[id]
+  link = @link_of(attempt.call)
+  if not @plan.scenario.services[link.target].honor_deadlines { return none }
+  @history.calls[attempt.call].call.expiry(attempt.sent_ms, link.policy.timeout_ms)
+}
+
+fn Engine.is_stale(self, id: AttemptId) -> Bool {
+  left_ms = (@deadline_of(id) else return false) - @now
+  left_ms <= 0 or left_ms < @plan.scenario.services[@service_of(id)].min_time_left_ms
+}
+
+// Replies to an attempt with a failure, and does no work for it.
+fn Engine.turn_away(edit self, id: AttemptId, fate: Fate) {
+  edit attempt = @history.attempts[id]
+  attempt = Attempt {
+    ..attempt,
+    fate,
+    is_ok: false,
+    started_ms: @now,
+    worked_ms: @now,
+    replied_ms: @now,
+  }
+
+  @schedule(@now, :reply(id))
 }
 
 fn Engine.start_job(edit self, id: AttemptId, service: Size) {
@@ -403,5 +440,5 @@ fn Engine.end_job(edit self, id: AttemptId, service: Size) {
 
   @history.attempts[id].replied_ms = @now
   @schedule(@now, :reply(id))
-  if @stations[service].pool.release() is some(next) { @start_job(next, service) }
+  if @stations[service].pool.release() is some(next) { @offer_worker(next, service) }
 }

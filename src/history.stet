@@ -25,18 +25,22 @@ pub data CallRecord {
   opened_ms: Int,
 }
 
+// An attempt is served, unless it's rejected by a full queue or dropped for lack of time.
+pub type Fate = served | rejected | dropped
+
 // One attempt of a call, and the job that it became at the service.
 pub data Attempt {
   call: CallId,
   number: Size,
   sent_ms: Int,
-  // When it got a worker, finished its own work, and replied. For a rejected one, all are sent_ms.
+  // When it got a worker, finished its own work, and replied. For one that isn't served, all are
+  // when it was turned away.
   started_ms: Int,
   worked_ms: Int,
   replied_ms: Int,
   calls_made: Size = 0,
   calls_ended: Size = 0,
-  is_rejected: Bool = false,
+  fate: Fate = :served,
   is_ok: Bool = true,
   // Whether its sender was still waiting for the reply.
   was_in_time: Bool = false,

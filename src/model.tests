@@ -32,6 +32,7 @@ pub data Job {
   blocked_ms: Int = 0,
   is_ok: Bool = true,
   is_rejected: Bool = false,
+  is_dropped: Bool = false,
   is_late: Bool = false,
   is_useful: Bool = false,
   // The jobs whose good replies this one has received, and those behind them.
@@ -112,15 +113,17 @@ fn World.count(self, name: Str, phase: Phase) -> Int {
   @jobs.count(job => job.phase == phase and job.service() == name)
 }
 
+// When the sender of this job's attempt stops waiting for it.
+fn World.expiry(self, id: Int) -> Int {
+  request = @requests[@jobs[id].request]
+  min(@jobs[id].sent + request.policy.timeout_ms, request.deadline)
+}
+
 // Does the first thing that's due, if there is one.
 fn World.step(edit self) -> Bool {
   expired = @requests.filter_map(request => {
     id = try request.awaited
-    if @jobs[id].sent + request.policy.timeout_ms == @now or request.deadline == @now {
-      id
-    } else {
-      none
-    }
+    if @expiry(id) == @now { id } else { none }
   })
 
   if expired.min() is some(id) {
@@ -189,6 +192,12 @@ fn World.send(edit self, id: Int) {
 fn World.fill_workers(edit self, service: Service) {
   while @count(service.name, :working) + @count(service.name, :blocked) < service.workers {
     id = @jobs.find_where(job => job.phase is :queued and job.service() == service.name) else return
+    left = @expiry(id) - @now
+    if service.honor_deadlines and left < max(service.min_time_left_ms, 1) {
+      @jobs[id] = Job { ..@jobs[id], phase: :replying, is_ok: false, is_dropped: true }
+      continue
+    }
+
     faults = @scenario.faults.filter(
       fault => fault.service == service.name and fault.from_ms <= @now < fault.until_ms
     )

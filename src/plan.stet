@@ -10,6 +10,7 @@ pub type Problem =
   | cycle(List<Text>)
   | long_delays(Text)
   | budget_without_calls(Text)
+  | minimum_without_deadlines(Text)
 
 pub Problem is Shown {
   fn text(self) -> Text {
@@ -21,6 +22,9 @@ pub Problem is Shown {
       :budget_without_calls(name) =>
         "the service \"{name}\" has a retry budget but makes no calls: "
           + "a budget limits the retries that its owner sends, so it belongs on the callers"
+      :minimum_without_deadlines(name) =>
+        "the service \"{name}\" has a min_time_left_ms but doesn't honor deadlines: "
+          + "a minimum needs honor_deadlines"
     }
   }
 }
@@ -107,6 +111,7 @@ pub fn Plan.new(take scenario: Scenario) -> Plan fails Problem {
   plan.refuse_cycles()
   plan.refuse_long_delays()
   plan.refuse_budgets_without_calls()
+  plan.refuse_minimums_without_deadlines()
   plan
 }
 
@@ -130,6 +135,15 @@ fn Plan.refuse_budgets_without_calls(self) fails Problem {
   for service in @scenario.services {
     if service.retry_budget is not none and service.calls.is_empty() {
       fail :budget_without_calls(service.name)
+    }
+  }
+}
+
+// Such a minimum would change nothing either.
+fn Plan.refuse_minimums_without_deadlines(self) fails Problem {
+  for service in @scenario.services {
+    if service.min_time_left_ms > 0 and not service.honor_deadlines {
+      fail :minimum_without_deadlines(service.name)
     }
   }
 }

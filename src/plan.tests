@@ -44,6 +44,12 @@ test "a budget needs a service that makes calls, even if they can't retry" {
   expect plan_of([Service { ..api, retry_budget }, db]).links.size == 2
 }
 
+test "a minimum needs a service that honors deadlines" {
+  api = Service { ..service("api", []), min_time_left_ms: each(1, 60) }
+  expect plan_of([service("db", []), api]) fails :minimum_without_deadlines("api")
+  expect plan_of([Service { ..api, honor_deadlines: true }]) succeeds
+}
+
 test "each problem has a message that a customer can act on" {
   expect "{Problem.repeated_name("db")}" == `the name "db" is used twice`
   expect "{Problem.cycle(["a", "b"])}" == "these services call each other in a cycle: a, b"

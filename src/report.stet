@@ -22,9 +22,11 @@ pub data ClientReport { name: Text, requests: Outcomes = Outcomes(), retries: Re
 
 pub data ServiceReport {
   name: Text,
-  // Each attempt that arrived was rejected by a full queue, or became a useful or a wasted job.
+  // Each attempt that arrived was rejected by a full queue, was dropped for lack of time, or became
+  // a useful or a wasted job.
   attempts: Int = 0,
   rejected: Int = 0,
+  dropped: Int = 0,
   useful: Work = Work {},
   wasted: Work = Work {},
   // The wasted jobs that replied after their own requester had given up.
@@ -126,11 +128,14 @@ fn report_services(
 
 fn ServiceReport.add(edit self, attempt: Attempt, is_useful: Bool) {
   @attempts += 1
-  if attempt.is_rejected {
-    @rejected += 1
-    return
+  match attempt.fate {
+    :rejected => @rejected += 1
+    :dropped => @dropped += 1
+    :served => @add_job(attempt, is_useful)
   }
+}
 
+fn ServiceReport.add_job(edit self, attempt: Attempt, is_useful: Bool) {
   if not attempt.was_in_time { @late_replies += 1 }
   edit work = if is_useful { @useful } else { @wasted }
   work.jobs += 1

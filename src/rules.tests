@@ -99,7 +99,7 @@ test "a service keeps to its workers and its queue, and counts each job's work o
   report = Report(plan, history, Options {})
   for node, service in plan.scenario.services {
     jobs = history.attempts.filter(
-      job => not job.is_rejected and link_of(plan, history, job).target == node
+      job => job.fate is :served and link_of(plan, history, job).target == node
     )
     for job in jobs {
       expect job.work_ms() >= service.work_ms

@@ -30,6 +30,10 @@ pub data Service {
   // Whether to make them all at once instead, in a random order, and wait for every one to end.
   parallel_calls: Bool = false,
   retry_budget: Allowance? = none,
+  // Whether each job has a deadline, which is when its attempt expires. A job is then dropped, and
+  // not started, if it has no time left or less than min_time_left_ms.
+  honor_deadlines: Bool = false,
+  min_time_left_ms: Count = 0,
 }
 
 // A source of original requests. It keeps to its rate however earlier requests fare.

@@ -24,6 +24,7 @@ func everySetting() (Scenario, Options) {
 			},
 		}, {
 			Name: "db", Workers: 2, QueueLimit: &queueLimit, WorkMs: 1, WorkSpreadMs: 7,
+			HonorDeadlines: true, MinTimeLeftMs: 4,
 		}},
 		Clients: []Client{{
 			Name: "users", PerSecond: 120, FromMs: 100, UntilMs: 2000, RandomArrivals: true,
@@ -47,7 +48,8 @@ const (
 				{"service": "db", "timeout_ms": 30}
 			]
 		}, {
-			"name": "db", "workers": 2, "queue_limit": 3, "work_ms": 1, "work_spread_ms": 7
+			"name": "db", "workers": 2, "queue_limit": 3, "work_ms": 1, "work_spread_ms": 7,
+			"honor_deadlines": true, "min_time_left_ms": 4
 		}],
 		"clients": [{
 			"name": "users", "per_second": 120, "from_ms": 100, "until_ms": 2000, "random_arrivals": true,

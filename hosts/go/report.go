@@ -26,11 +26,12 @@ type Outcomes struct {
 }
 
 // A ServiceReport says what became of the attempts that reached one service. Each was rejected by a
-// full queue, or became a useful or a wasted job.
+// full queue, was dropped for lack of time, or became a useful or a wasted job.
 type ServiceReport struct {
 	Name     string `json:"name"`
 	Attempts int64  `json:"attempts"`
 	Rejected int64  `json:"rejected"`
+	Dropped  int64  `json:"dropped"`
 	// Useful jobs are those whose replies were used all the way up to a request that succeeded.
 	Useful Work `json:"useful"`
 	Wasted Work `json:"wasted"`

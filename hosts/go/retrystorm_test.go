@@ -80,6 +80,10 @@ func TestEmptyScenario(t *testing.T) {
 func TestRefusals(t *testing.T) {
 	noWorkers := crowded()
 	noWorkers.Services[0].Workers = 0
+	idleMinimum, badMinimum, badDeadline := crowded(), crowded(), crowded()
+	idleMinimum.Services[0].MinTimeLeftMs = 60
+	badMinimum.Services[0].HonorDeadlines, badMinimum.Services[0].MinTimeLeftMs = true, -1
+	badDeadline.Clients[0].Call.DeadlineMs = -1
 	for _, c := range []struct {
 		scenario Scenario
 		options  Options
@@ -87,6 +91,10 @@ func TestRefusals(t *testing.T) {
 		message  string
 	}{
 		{noWorkers, Options{}, ErrInvalidScenario, `invalid scenario: "services[0].workers": must be 1 to 1000000000`},
+		{idleMinimum, Options{}, ErrInvalidScenario, `invalid scenario: the service "données" has a min_time_left_ms ` +
+			"but doesn't honor deadlines: a minimum needs honor_deadlines"},
+		{badMinimum, Options{}, ErrInvalidScenario, `invalid scenario: "services[0].min_time_left_ms": must be 0 to 1000000000`},
+		{badDeadline, Options{}, ErrInvalidScenario, `invalid scenario: "clients[0].call.deadline_ms": must be 0 to 1000000000`},
 		{crowded(), Options{MaxAttempts: -1}, ErrInvalidOptions, `invalid options: "max_attempts": must be 1 to 1000000000`},
 		{crowded(), Options{MaxAttempts: 3}, ErrTooLarge, "too large: the scenario needs more than max_attempts, which is 3"},
 		{crowded(), Options{IntervalMs: 1, MaxSamples: 29}, ErrTooLarge,

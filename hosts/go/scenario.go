@@ -56,6 +56,11 @@ type Service struct {
 	// RetryBudget limits the retries that this service sends. If it's nil, only MaxAttempts does.
 	// A service that makes no calls can't have one.
 	RetryBudget *RetryBudget `json:"retry_budget,omitempty"`
+	// HonorDeadlines gives each job a deadline, which is when its attempt expires. When the job would
+	// get a worker, it's dropped if it has no time left, or less than MinTimeLeftMs.
+	HonorDeadlines bool `json:"honor_deadlines,omitempty"`
+	// MinTimeLeftMs can be above 0 only with HonorDeadlines.
+	MinTimeLeftMs int64 `json:"min_time_left_ms,omitempty"`
 }
 
 // A Client makes original requests from FromMs until just before UntilMs, however earlier ones fare.

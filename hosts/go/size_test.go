@@ -38,6 +38,19 @@ func TestAMillionRequestsInOneQueue(t *testing.T) {
 	expect(t, report.Services[0].Wasted, Work{Jobs: 1_000_000, WorkMs: 1_000_000 * maxNumber})
 }
 
+// The worker is freed when all the others have expired, so it drops them in one go.
+func TestAMillionStaleJobsInOneQueue(t *testing.T) {
+	report := simulate(t, Scenario{
+		Services: []Service{{Name: "db", Workers: 1, WorkMs: maxNumber, HonorDeadlines: true}},
+		Clients: []Client{{
+			Name: "users", PerSecond: 10_000, UntilMs: 100_000,
+			Call: CallPolicy{Service: "db", TimeoutMs: maxNumber, DeadlineMs: 1000},
+		}},
+	})
+	expect(t, report.Clients[0].Requests, Outcomes{Total: 1_000_000, TimedOut: 1_000_000})
+	expect(t, report.Services[0].Dropped, 999_999)
+}
+
 func TestAChainOfAHundredThousandServices(t *testing.T) {
 	report := simulate(t, chain(100_000, 1, CallPolicy{TimeoutMs: 1}))
 	expect(t, report.Clients[0].Requests, Outcomes{Total: 1, Succeeded: 1})

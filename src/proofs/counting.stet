@@ -25,10 +25,12 @@ spec fn counts_work(services: [ServiceReport], plan: Plan, history: History, don
   services.size == plan.scenario.services.size and every node, service in services {
     arrived = attempts.filter(attempt => attempt.target(plan, history.calls) == node)
     service.attempts == arrived.size
-      and service.rejected == arrived.count(attempt => attempt.is_rejected)
-      and service.useful.jobs + service.wasted.jobs == arrived.size - service.rejected
+      and service.rejected == arrived.count(attempt => attempt.fate is :rejected)
+      and service.dropped == arrived.count(attempt => attempt.fate is :dropped)
+      and service.useful.jobs + service.wasted.jobs
+        == arrived.size - service.rejected - service.dropped
       and service.useful.work_ms + service.wasted.work_ms
-        == arrived.sum(job => if job.is_rejected { 0 } else { job.worked_ms - job.started_ms })
+        == arrived.sum(job => if job.fate is :served { job.worked_ms - job.started_ms } else { 0 })
       and history.budgets.get(node) is some(budget)
       and service.retries.sent == budget.retries
   }
