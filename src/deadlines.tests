@@ -159,3 +159,64 @@ test "paths and the timeline count a dropped attempt, which leaves the queue whe
   expect report.timeline.map(each => each.services[0])
     == [Sample { attempts: 5, queued: 4 }, Sample { queued: 4 }, Sample {}]
 }
+
+test "a job's calls have its deadline, and it makes none once that has come" {
+  (honor_deadlines, work_ms, attempts, sent, out_of_time, blocked_ms) = each(
+    (true, 30, 2, 1, 1, 70),
+    (false, 30, 3, 2, 0, 150),
+    (true, 99, 1, 0, 1, 1),
+    (true, 100, 0, 0, 0, 0),
+  )
+
+  api = Service {
+    name: "api",
+    workers: 1,
+    work_ms: Count(work_ms),
+    calls: [to("db", 50, 3)],
+    parallel_calls: each(false, true),
+    honor_deadlines,
+  }
+
+  db = Service { name: "db", workers: 10, work_ms: 200 }
+  (history, report) = run(Scenario { services: [api, db], clients: [one_request(to("api", 100))] })
+  expect outcomes(report) == (0, 0, 1) and not history.attempts[0].is_ok
+  expect report.services[1].attempts == attempts
+  expect report.services[0].retries == Retries { sent, refused: 0, out_of_time }
+  expect report.services[0].wasted == Work { jobs: 1, work_ms, blocked_ms }
+  expect report.services[0].late_replies == 1
+}
+
+test "each call, in turn or in parallel, has the job's deadline or its own, whichever is sooner" {
+  parallel_calls = each(false, true)
+  calls: List<CallPolicy> =
+    [30, 0, 500].map(ms => CallPolicy { ..to("db", 999), deadline_ms: Count(ms) })
+  api = Service {
+    name: "api",
+    workers: 1,
+    work_ms: 10,
+    calls,
+    parallel_calls,
+    honor_deadlines: true,
+  }
+
+  db = Service { name: "db", workers: 9, work_ms: 5 }
+  (history, _) = run(Scenario { services: [api, db], clients: [one_request(to("api", 100))] })
+  expect history.calls.filter_map(record => record.call.deadline).sorted() == [40, 100, 100]
+}
+
+test "a deadline is passed down only as far as services honor it" {
+  (honor_deadlines, ended, ended_ms, dropped) =
+    each((true, (0, 1, 0), 60, 1), (false, (1, 0, 0), 70, 0))
+  base = Service { name: "api", workers: 1, work_ms: 10, honor_deadlines: true }
+  (history, report) = run(Scenario {
+    services: [
+      Service { ..base, calls: [to("mid", 1000)] },
+      Service { ..base, name: "mid", work_ms: 50, calls: [to("db", 1000)], honor_deadlines },
+      Service { ..base, name: "db", min_time_left_ms: 50 },
+    ],
+    clients: [one_request(to("api", 100))],
+  })
+
+  expect outcomes(report) == ended and history.attempts[0].replied_ms == ended_ms
+  expect report.services.map(service => service.dropped) == [0, 0, dropped]
+}

@@ -239,7 +239,12 @@ fn Engine.open_call(edit self, link: LinkId, parent: AttemptId?, opened_ms: Int)
   if @history.calls.size >= @max_attempts { fail TooManyAttempts { limit: @max_attempts } }
 
   policy = @plan.links[link].policy
-  deadline: Int? = if policy.deadline_ms > 0 { opened_ms + policy.deadline_ms } else { none }
+  var deadline: Int? = if parent is some(job) { @deadline_of(job) } else { none }
+  if policy.deadline_ms > 0 {
+    own = opened_ms + policy.deadline_ms
+    deadline = min(own, deadline else own)
+  }
+
   call = Call(policy.max_attempts, deadline)
   request = if parent is some(job) {
     @history.calls[@history.attempts[job].call].request
@@ -414,7 +419,7 @@ fn Engine.end_child(edit self, id: AttemptId, is_ok: Bool) {
   if job.calls_ended == job.calls_made { @advance_job(id) }
 }
 
-// Makes a job's next calls, or ends the job if it has failed or has none left.
+// Makes a job's next calls, or ends the job if it has failed, or has no calls or no time left.
 fn Engine.advance_job(edit self, id: AttemptId) {
   claim if succeeds { @events_left() <= (old self).events_left() + 1 }
 
@@ -422,6 +427,11 @@ fn Engine.advance_job(edit self, id: AttemptId) {
   made = @history.attempts[id].calls_made
   total = @plan.links_from[service].size
   if made == total or not @history.attempts[id].is_ok { return @end_job(id, service) }
+
+  if @deadline_of(id) is some(deadline) and @now >= deadline {
+    @history.attempts[id].is_ok = false
+    return @end_job(id, service)
+  }
 
   if @plan.scenario.services[service].parallel_calls {
     // The call that's opened first wins every tie with the others, for a budget or a queue's room.

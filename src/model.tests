@@ -177,7 +177,7 @@ fn World.send(edit self, id: Int) {
   }
 
   if request.tries == 0 and request.policy.deadline_ms != 0 {
-    @requests[id].deadline = @now + request.policy.deadline_ms
+    @requests[id].deadline = min(request.deadline, @now + request.policy.deadline_ms)
   }
 
   @jobs.push(Job { request: id, path: request.path, is_retry: request.tries > 0, sent: @now })
@@ -254,12 +254,16 @@ fn World.go_on(edit self, id: Int) {
 
   job = @jobs[id]
   service = @settings(job.service())
-  is_ok = job.is_ok and children.all(child => child.outcome == "success")
+  deadline = if service.honor_deadlines { @expiry(id) } else { Int.max_value() }
+  is_ok = job.is_ok
+    and children.all(child => child.outcome == "success")
+    and (children.size == service.calls.size or @now < deadline)
   if is_ok and children.size < service.calls.size {
     var policies = copy service.calls[children.size..]
     if service.parallel_calls { @dice[service.name].shuffle(edit policies) }
     for policy in policies {
       @add_request(job.path, policy, id, @now)
+      @requests[@requests.size - 1].deadline = deadline
       if not service.parallel_calls { break }
     }
   } else {

@@ -31,7 +31,8 @@ pub data Service {
   parallel_calls: Bool = false,
   retry_budget: Allowance? = none,
   // Whether each job has a deadline, which is when its attempt expires. A job is then dropped, and
-  // not started, if it has no time left or less than min_time_left_ms.
+  // not started, if it has no time left or less than min_time_left_ms. Its calls have that deadline
+  // too, and if it has come, the job makes none and fails.
   honor_deadlines: Bool = false,
   min_time_left_ms: Count = 0,
 }

@@ -57,7 +57,8 @@ type Service struct {
 	// A service that makes no calls can't have one.
 	RetryBudget *RetryBudget `json:"retry_budget,omitempty"`
 	// HonorDeadlines gives each job a deadline, which is when its attempt expires. When the job would
-	// get a worker, it's dropped if it has no time left, or less than MinTimeLeftMs.
+	// get a worker, it's dropped if it has no time left, or less than MinTimeLeftMs. Its calls have
+	// that deadline too, or their own if that's sooner. If it has come, the job makes none and fails.
 	HonorDeadlines bool `json:"honor_deadlines,omitempty"`
 	// MinTimeLeftMs can be above 0 only with HonorDeadlines.
 	MinTimeLeftMs int64 `json:"min_time_left_ms,omitempty"`

@@ -86,10 +86,21 @@ func TestEverySettingAtItsLargest(t *testing.T) {
 		service := &scenario.Services[i]
 		service.WorkMs, service.WorkSpreadMs, service.QueueLimit = most, most, &queueLimit
 	}
-	report, err := Simulate(scenario, Options{MaxAttempts: most, TopPaths: most, IntervalMs: most, MaxSamples: most})
+	options := Options{MaxAttempts: most, TopPaths: most, IntervalMs: most, MaxSamples: most}
+	report, err := Simulate(scenario, options)
 	if err != nil {
 		t.Fatal(err)
 	}
 	expect(t, report.Clients[0].Requests, Outcomes{Total: 1, TimedOut: 1})
 	expect(t, report.Paths[0].Amplification, 100*2*100)
+
+	// The one attempt has just the minimum left, and its work uses all of that up.
+	scenario.Clients[0].Call.DeadlineMs = most
+	scenario.Services[0].HonorDeadlines, scenario.Services[0].MinTimeLeftMs = true, most
+	if report, err = Simulate(scenario, options); err != nil {
+		t.Fatal(err)
+	}
+	expect(t, report.Clients[0].Retries, Retries{OutOfTime: 1})
+	expect(t, report.Services[0].Wasted.Jobs, 1)
+	expect(t, report.Services[1].Attempts, 0)
 }
