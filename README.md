@@ -15,6 +15,7 @@ You need Stet, Go and a C compiler.
     cd hosts/go
     go run ./cmd/preview ../../examples/storm.json
     go run ./cmd/preview -budget 10 ../../examples/storm.json
+    go run ./cmd/preview -deadlines 15 ../../examples/storm.json
 
 The example's database is slow from 10 s to 12 s. Retries then keep its queue full for good, as these
 lines of the first run show. In the second, retry budgets of 10% on the callers end the outage at
@@ -27,6 +28,25 @@ about 16 s.
 
     path                load   attempts  retries
     users > api > db    4.74x  94760     59808
+
+### Deadlines, and why they need a minimum
+The database spends that outage on jobs that nobody awaits any more. The third run cures that:
+`-deadlines MS` makes every service pass its requester's deadline down to its own calls, and drop a job
+that has no time left, or less than MS, when a worker is free for it.
+
+| Options | Succeeded, of 20,000 | Dropped by db | Late replies from db | The outage |
+|-|-:|-:|-:|-|
+| none | 5,048 | 0 | 24,919 | lasts |
+| `-deadlines 0` | 5,148 | 65,261 | 24,351 | lasts |
+| `-deadlines 15` | 19,497 | 4,426 | 165 | ends with the fault, at 12 s |
+| `-deadlines 15 -budget 10` | 19,185 | 949 | 165 | ends with the fault, at 12 s |
+
+Dropping only the jobs that have expired isn't enough. The first live job in a long queue is about to
+expire too, so the database starts it and replies late all the same. Its work takes 10 to 14 ms, so
+with a minimum of 15 it starts only jobs that it can finish.
+
+In a scenario, those are a service's `honor_deadlines` and `min_time_left_ms`. Any call may also have a
+`deadline_ms`, which covers all of its attempts and backoffs.
 
 ## Call it from Go
 Build it as above, and put `require retrystorm v0.0.0` and `replace retrystorm => PATH/hosts/go` in

@@ -16,6 +16,7 @@ import (
 const (
 	barWidth    = 20
 	budgetBurst = 10
+	maxNumber   = 1_000_000_000
 )
 
 func main() {
@@ -28,9 +29,18 @@ func main() {
 		budget = &retrystorm.RetryBudget{Percent: percent, Burst: budgetBurst}
 		return err
 	})
+	var minTimeLeftMs *int64
+	flag.Func("deadlines", "make every service honor deadlines, and drop jobs with less than this many `ms` left", func(text string) error {
+		ms, err := strconv.ParseInt(text, 10, 64)
+		if err != nil || ms < 0 || ms > maxNumber {
+			return fmt.Errorf("must be 0 to %d", maxNumber)
+		}
+		minTimeLeftMs = &ms
+		return nil
+	})
 	flag.Parse()
 	if flag.NArg() != 1 {
-		fmt.Fprintln(os.Stderr, "usage: preview [-interval MS] [-budget PERCENT] SCENARIO.json")
+		fmt.Fprintln(os.Stderr, "usage: preview [-interval MS] [-budget PERCENT] [-deadlines MS] SCENARIO.json")
 		os.Exit(2)
 	}
 	// Simulate would take a zero for its own default.
@@ -38,20 +48,24 @@ func main() {
 		fmt.Fprintln(os.Stderr, "preview: -interval must be 1 to 1000000000")
 		os.Exit(2)
 	}
-	if err := preview(os.Stdout, flag.Arg(0), budget, options); err != nil {
+	if err := preview(os.Stdout, flag.Arg(0), budget, minTimeLeftMs, options); err != nil {
 		fmt.Fprintln(os.Stderr, "preview:", err)
 		os.Exit(1)
 	}
 }
 
-// If budget is nil, the scenario keeps its own budgets.
-func preview(out io.Writer, path string, budget *retrystorm.RetryBudget, options retrystorm.Options) error {
+// If budget is nil, the scenario keeps its own budgets. If minTimeLeftMs is, its services treat
+// deadlines as it says.
+func preview(out io.Writer, path string, budget *retrystorm.RetryBudget, minTimeLeftMs *int64, options retrystorm.Options) error {
 	scenario, err := load(path)
 	if err != nil {
 		return err
 	}
 	if budget != nil {
 		setBudgets(&scenario, budget)
+	}
+	if minTimeLeftMs != nil {
+		honorDeadlines(&scenario, *minTimeLeftMs)
 	}
 	report, err := retrystorm.Simulate(scenario, options)
 	if err != nil {
@@ -82,6 +96,13 @@ func setBudgets(scenario *retrystorm.Scenario, budget *retrystorm.RetryBudget) {
 		if len(scenario.Services[i].Calls) > 0 {
 			scenario.Services[i].RetryBudget = budget
 		}
+	}
+}
+
+func honorDeadlines(scenario *retrystorm.Scenario, minTimeLeftMs int64) {
+	for i := range scenario.Services {
+		scenario.Services[i].HonorDeadlines = true
+		scenario.Services[i].MinTimeLeftMs = minTimeLeftMs
 	}
 }
 
@@ -116,10 +137,10 @@ func printTotals(out io.Writer, report *retrystorm.Report) {
 		fmt.Fprintf(out, "%s\t%d\t%d\t%d\t%d\n",
 			client.Name, requests.Total, requests.Succeeded, requests.Failed, requests.TimedOut)
 	}
-	fmt.Fprintln(out, "\nservice\tattempts\trejected\tlate replies\tuseful ms\twasted ms")
+	fmt.Fprintln(out, "\nservice\tattempts\trejected\tdropped\tlate replies\tuseful ms\twasted ms")
 	for _, service := range report.Services {
-		fmt.Fprintf(out, "%s\t%d\t%d\t%d\t%d\t%d\n", service.Name, service.Attempts, service.Rejected,
-			service.LateReplies, service.Useful.WorkMs, service.Wasted.WorkMs)
+		fmt.Fprintf(out, "%s\t%d\t%d\t%d\t%d\t%d\t%d\n", service.Name, service.Attempts, service.Rejected,
+			service.Dropped, service.LateReplies, service.Useful.WorkMs, service.Wasted.WorkMs)
 	}
 	fmt.Fprintln(out, "\npath\tload\tattempts\tretries")
 	for _, path := range report.Paths {

@@ -10,6 +10,7 @@ import (
 	"path/filepath"
 	"regexp"
 	"slices"
+	"strconv"
 	"strings"
 	"testing"
 
@@ -38,7 +39,7 @@ func TestStormSustainsItselfUnlessRetriesHaveABudget(t *testing.T) {
 		{&retrystorm.RetryBudget{Percent: 10, Burst: 10}, "38s #################### 100%", "path load attempts retries users > api > db 1.05x"},
 	} {
 		var out strings.Builder
-		if err := preview(&out, storm, c.budget, retrystorm.Options{IntervalMs: 2000}); err != nil {
+		if err := preview(&out, storm, c.budget, nil, retrystorm.Options{IntervalMs: 2000}); err != nil {
 			t.Fatal(err)
 		}
 		words := strings.Join(strings.Fields(out.String()), " ")
@@ -84,7 +85,7 @@ func TestBadFilesAreRefused(t *testing.T) {
 		`{"services": [{"name": "", "workers": 1}]}`: `"services[0].name": can't be empty`,
 	} {
 		var out strings.Builder
-		err := preview(&out, fileOf(t, contents), nil, retrystorm.Options{})
+		err := preview(&out, fileOf(t, contents), nil, nil, retrystorm.Options{})
 		if err == nil || !strings.Contains(err.Error(), want) || out.Len() != 0 {
 			t.Errorf("%s gave %v, want %s", contents, err, want)
 		}
@@ -156,6 +157,79 @@ func TestTheBudgetFlagDoesWhatBudgetsInTheFileWould(t *testing.T) {
 	}
 }
 
+// numberAfter returns the number that follows a pattern in what the command printed.
+func numberAfter(t *testing.T, pattern, words string) int {
+	t.Helper()
+	match := regexp.MustCompile(pattern + ` (\d+)`).FindStringSubmatch(words)
+	if match == nil {
+		t.Fatalf("no %q in:\n%s", pattern, words)
+	}
+	number, err := strconv.Atoi(match[1])
+	if err != nil {
+		t.Fatal(err)
+	}
+	return number
+}
+
+func TestDeadlinesEndTheStormOnlyWithAMinimum(t *testing.T) {
+	printed := map[string]string{}
+	for flags, want := range map[string]struct{ fewest, most int }{
+		"":                         {5048, 5048},
+		"-deadlines 0":             {0, 5499},
+		"-deadlines 15":            {19_300, 19_600},
+		"-deadlines 15 -budget 10": {19_000, 19_300},
+	} {
+		printed[flags] = command(t, append(strings.Fields(flags), storm)...)
+		if got := numberAfter(t, " users 20000", printed[flags]); got < want.fewest || got > want.most {
+			t.Errorf("with %q, %d succeeded", flags, got)
+		}
+	}
+	const dropped = `service attempts rejected dropped late replies useful ms wasted ms [^>]* db \d+ \d+`
+	if got := numberAfter(t, dropped, printed["-deadlines 0"]); got <= 60_000 {
+		t.Errorf("with no minimum, db dropped %d", got)
+	}
+	for seconds := 12; seconds < 40; seconds += 2 {
+		if got := numberAfter(t, fmt.Sprintf(" %ds [#.]+", seconds), printed["-deadlines 15"]); got != 100 {
+			t.Errorf("with a minimum, %d%% succeeded at %d s", got, seconds)
+		}
+	}
+}
+
+// The flag replaces what the file says, even a minimum that would be refused by itself.
+func TestTheDeadlinesFlagDoesWhatSettingsInTheFileWould(t *testing.T) {
+	fileWith := func(honors bool, ms int64) string {
+		scenario, err := load(storm)
+		if err != nil {
+			t.Fatal(err)
+		}
+		scenario.Clients[0].Call.DeadlineMs = 500
+		for i := range scenario.Services {
+			scenario.Services[i].HonorDeadlines, scenario.Services[i].MinTimeLeftMs = honors, ms
+		}
+		data, err := json.Marshal(scenario)
+		if err != nil {
+			t.Fatal(err)
+		}
+		return fileOf(t, string(data))
+	}
+	for _, ms := range []int64{0, 1, 15, 1_000_000_000} {
+		if command(t, "-deadlines", fmt.Sprint(ms), fileWith(false, 60)) != command(t, fileWith(true, ms)) {
+			t.Errorf("-deadlines %d gave another preview", ms)
+		}
+	}
+}
+
+func TestTheDeadlinesFlagIsRefusedOutsideItsRange(t *testing.T) {
+	for _, path := range []string{storm, fileOf(t, "{}")} {
+		for _, ms := range []string{"-1", "1000000001", "soon"} {
+			out, err := exec.Command("go", "run", ".", "-deadlines", ms, path).CombinedOutput()
+			if err == nil || !strings.Contains(string(out), "must be 0 to 1000000000") {
+				t.Errorf("-deadlines %s wasn't refused", ms)
+			}
+		}
+	}
+}
+
 func TestTheIntervalFlagIsFollowedOrRefused(t *testing.T) {
 	for _, ms := range []int{5, 1000, 7000} {
 		_, timeline, _ := strings.Cut(command(t, "-interval", fmt.Sprint(ms), storm), " 0s ")
@@ -179,7 +253,7 @@ func TestAFaultWithNoEndIsntIgnored(t *testing.T) {
 		"faults": [{"service": "db", "error_percent": 100}]
 	}`)
 	var out strings.Builder
-	if err := preview(&out, path, nil, retrystorm.Options{}); err == nil || !strings.Contains(err.Error(), "until_ms") {
+	if err := preview(&out, path, nil, nil, retrystorm.Options{}); err == nil || !strings.Contains(err.Error(), "until_ms") {
 		t.Errorf("got %v and:\n%s", err, out.String())
 	}
 }
@@ -207,7 +281,7 @@ func TestASettingThatsMissingRepeatedOrUnreadableIsRefused(t *testing.T) {
 	lastComma := regexp.MustCompile(`,\s*}`)
 	run := func(lines []string) error {
 		contents := lastComma.ReplaceAllString(strings.Join(lines, "\n"), "}")
-		return preview(io.Discard, fileOf(t, contents), nil, retrystorm.Options{})
+		return preview(io.Discard, fileOf(t, contents), nil, nil, retrystorm.Options{})
 	}
 	lines := strings.Split(least, "\n")
 	if err := run(lines); err != nil {
