@@ -1,7 +1,8 @@
-// Checks the rules in NOTES.md on whole runs, with all of the random settings.
+// Checks the rules in NOTES.md on whole runs, with all of the random settings, and with and without
+// deadlines.
 
 import random
-import ./agreement { any_random_scenario }
+import ./agreement { any_random_scenario, with_deadlines }
 import ./engine
 import ./history { Attempt, History }
 import ./options { Options }
@@ -10,13 +11,34 @@ import ./report { Report }
 
 fn any_plan(seed: Int) -> Plan {
   var rng = random.new(seed)
-  Plan(any_random_scenario(edit rng, seed))
+  scenario = any_random_scenario(edit rng, seed)
+  Plan(if each(false, true) { with_deadlines(scenario, edit rng) } else { scenario })
 }
 
 fn run(plan: Plan) -> History { engine.run(plan, 1_000_000) }
 
 fn link_of(plan: Plan, history: History, attempt: Attempt) -> Link {
   plan.links[history.calls[attempt.call].link]
+}
+
+// The deadline of an attempt's call, worked out from the scenario and the times of attempts alone.
+fn deadline_of(plan: Plan, history: History, attempt: Attempt) -> Int {
+  link = link_of(plan, history, attempt)
+  first = history.attempts.first_where(other => other.call == attempt.call) else panic("it has one")
+  own = if link.policy.deadline_ms > 0 {
+    first.sent_ms + link.policy.deadline_ms
+  } else {
+    Int.max_value()
+  }
+
+  parent = history.calls[attempt.call].parent else return own
+  if not plan.scenario.services[link.sender].honor_deadlines { return own }
+  min(own, expiry_of(plan, history, history.attempts[parent]))
+}
+
+fn expiry_of(plan: Plan, history: History, attempt: Attempt) -> Int {
+  timeout_ms = link_of(plan, history, attempt).policy.timeout_ms
+  min(attempt.sent_ms + timeout_ms, deadline_of(plan, history, attempt))
 }
 
 test "every request ends once, and only a good reply before its timeout makes it a success" (
@@ -32,7 +54,7 @@ test "every request ends once, and only a good reply before its timeout makes it
     policy = link_of(plan, history, attempts[0]).policy
     last = attempts[attempts.size - 1]
     state = history.calls[id].call.state
-    if last.replied_ms - last.sent_ms >= policy.timeout_ms {
+    if last.replied_ms >= expiry_of(plan, history, last) {
       expect state == :ended(:timeout)
     } else {
       expect state == :ended(if last.is_ok { :success } else { :failure })
@@ -42,7 +64,7 @@ test "every request ends once, and only a good reply before its timeout makes it
     expect attempts.size <= policy.max_attempts
     for at in 1..attempts.size {
       (earlier, sent_ms) = (attempts[at - 1], attempts[at].sent_ms)
-      expiry = earlier.sent_ms + policy.timeout_ms
+      expiry = expiry_of(plan, history, earlier)
       expect sent_ms >= min(expiry, earlier.replied_ms)
       expect not earlier.is_ok or earlier.replied_ms >= expiry
     }
@@ -59,7 +81,7 @@ fn balance_changes(plan: Plan, history: History, sender: Int, percent: Int) -> L
     if link.sender != sender { continue }
     changes.push((attempts[0].sent_ms, percent))
     for failed in attempts[..attempts.size - 1] {
-      changes.push((min(failed.replied_ms, failed.sent_ms + link.policy.timeout_ms), -100))
+      changes.push((min(failed.replied_ms, expiry_of(plan, history, failed)), -100))
     }
   }
 
@@ -111,6 +133,30 @@ test "a service keeps to its workers and its queue, and counts each job's work o
     (useful, wasted) = (report.services[node].useful, report.services[node].wasted)
     expect useful.jobs + wasted.jobs == jobs.size
     expect useful.work_ms + wasted.work_ms == jobs.sum(job => job.work_ms())
+  }
+}
+
+test "no attempt is sent at or after its call's deadline" (seed: Int) {
+  plan = any_plan(seed)
+  history = run(plan)
+  for attempt in history.attempts { expect attempt.sent_ms < deadline_of(plan, history, attempt) }
+}
+
+test "a service that honors deadlines starts just the jobs that have time, and waits no longer" (
+  seed: Int,
+) {
+  plan = any_plan(seed)
+  history = run(plan)
+  for job in history.attempts {
+    service = plan.scenario.services[link_of(plan, history, job).target]
+    expiry = expiry_of(plan, history, job)
+    has_time = expiry - job.started_ms >= max(service.min_time_left_ms, 1)
+    if job.fate is not :rejected {
+      expect (job.fate is :served) == (has_time or not service.honor_deadlines)
+    }
+
+    // Only its own work can keep a worker past the deadline.
+    if service.honor_deadlines { expect job.replied_ms <= max(expiry, job.worked_ms) }
   }
 }
 
