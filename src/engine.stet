@@ -362,6 +362,9 @@ fn Engine.offer_worker(edit self, first: AttemptId, service: Size) {
 
   var id = first
   while @is_stale(id) {
+    invariant @events_left() <= (old self).events_left() and @keeps_track_since(old self)
+    decreases @stations[service].pool.queue.size
+
     @turn_away(id, :dropped)
     id = @stations[service].pool.release() else return
   }
