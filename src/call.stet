@@ -24,6 +24,7 @@ pub type Call {
   pub readonly state: State,
 }
   claim @sent <= @limit and (@sent < @limit or @state is not :due)
+  claim @sent > 0 or @state is :due
   claim every method { @limit == old @limit and @deadline == old @deadline }
   // An outcome is final.
   claim every method {

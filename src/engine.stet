@@ -1,6 +1,6 @@
 // Advances every request and its child calls, one event at a time, until no work is left.
 
-part proofs/ending, proofs/lateness
+part proofs/deadlines, proofs/ending, proofs/lateness
 
 import random
 import ./budget { Budget }
@@ -77,6 +77,13 @@ type Engine {
   claim @history.keeps_attempt_limits(@plan)
   claim @history.charges_senders(@plan)
   claim @has_true_expiries()
+  // No attempt is sent at or after its call's deadline, and no call ends after it.
+  claim every record in @history.calls { @has_true_deadline(record) }
+  claim every attempt in @history.attempts {
+    @may_send(Int(attempt.call), attempt.number, attempt.sent_ms)
+  }
+  claim every event in @events.items() { @is_timely(event.at_ms, event.action) }
+  claim every method { @now == old @now and @ends_in_time_since(old self) }
   // A pool keeps to its own limits, and these are its service's.
   claim @stations.size == @plan.scenario.services.size and every node, station in @stations {
     service = @plan.scenario.services[node]
@@ -157,6 +164,7 @@ pub fn run(plan: Plan, max_attempts: Positive) -> History fails TooManyAttempts 
 }
 
 fn Engine.perform(edit self, action: Action) {
+  proved require @is_timely(@now, action)
   claim if succeeds { @events_left() < (old self).events_left() + action.weight() }
   claim if succeeds {
     every id in 0..(old @history.calls.size) {
@@ -186,10 +194,14 @@ fn Engine.perform(edit self, action: Action) {
 }
 
 fn Engine.schedule(edit self, at_ms: Int, action: Action) {
+  proved require @is_timely(at_ms, action)
+
   @events.push(Event { at_ms, action }, is_sooner)
 }
 
 fn Engine.schedule_send(edit self, at_ms: Int, id: CallId) {
+  proved require @is_timely(at_ms, :send(id))
+
   turn = turn_of(@plan.scenario.seed, @history.calls[id].request, at_ms)
   @events.push(Event { at_ms, action: :send(id), turn }, is_sooner)
 }
@@ -233,6 +245,11 @@ fn Engine.open_call(edit self, link: LinkId, parent: AttemptId?, opened_ms: Int)
       taken.sender >= @plan.scenario.services.size
     }
 
+  // A job whose deadline has come makes no call.
+  proved require if parent is some(job) and @honors_deadlines(@history.target_of(@plan, Int(job))) {
+    opened_ms < @expiry_of(Int(job))
+  }
+
   claim @events_left() <= (old self).events_left()
 
   // Each call will make at least one attempt, so this only refuses sooner what `send` would.
@@ -257,6 +274,7 @@ fn Engine.open_call(edit self, link: LinkId, parent: AttemptId?, opened_ms: Int)
 }
 
 fn Engine.send(edit self, id: CallId) {
+  proved require @is_timely(@now, :send(id))
   claim if succeeds { @is_tracked(Int(id)) }
   claim @events_left() <= (old self).events_left()
 
@@ -281,6 +299,7 @@ fn Engine.send(edit self, id: CallId) {
 
 // The service isn't told, so the attempt's job keeps its worker or its place in the queue.
 fn Engine.time_out(edit self, id: AttemptId) {
+  proved require @is_timely(@now, :time_out(id))
   claim not @is_awaited(Int(id))
   claim if succeeds { @events_left() <= (old self).events_left() }
 
@@ -322,6 +341,7 @@ fn Engine.deliver_reply(edit self, id: AttemptId) {
 }
 
 fn Engine.follow(edit self, id: CallId, step: Step) {
+  proved require if step is :retry(at_ms) { @is_timely(at_ms, :send(id)) }
   claim if step is :retry(_) and (old self).waits_for(Int(id), :send(id)) { @is_tracked(Int(id)) }
   claim if succeeds {
     @events_left() <= (old self).events_left() + Int(step != :ignore)
@@ -387,6 +407,9 @@ fn Engine.is_stale(self, id: AttemptId) -> Bool {
 
 // Replies to an attempt with a failure, and does no work for it.
 fn Engine.turn_away(edit self, id: AttemptId, fate: Fate) {
+  // Only a job that lacks time is dropped.
+  proved require if fate is :dropped { @lacks_time(Int(id)) }
+
   edit attempt = @history.attempts[id]
   attempt = Attempt {
     ..attempt,
@@ -401,6 +424,8 @@ fn Engine.turn_away(edit self, id: AttemptId, fate: Fate) {
 }
 
 fn Engine.start_job(edit self, id: AttemptId, service: Size) {
+  // A service that honors deadlines never starts a job with no time left, or less than its minimum.
+  proved require not @lacks_time(Int(id))
   claim @events_left() <= (old self).events_left() + 2
 
   @history.attempts[id].started_ms = @now
