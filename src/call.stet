@@ -71,6 +71,22 @@ spec fn Call.step_after(self, outcome: Outcome, retry_ms: Int, budget: Budget) -
   }
 }
 
+// Whether the budget counted a retry as out of time just if the limit allowed it and the deadline
+// didn't, and then neither paid for it nor refused it.
+spec fn Call.notes_out_of_time(
+  self,
+  outcome: Outcome,
+  retry_ms: Int,
+  was: Budget,
+  now: Budget,
+) -> Bool {
+  is_stopped = outcome != :success and @sent < @limit and not @is_before_deadline(retry_ms)
+  now.out_of_time == was.out_of_time + Int(is_stopped)
+    and if is_stopped {
+      now.hundredths == was.hundredths and now.refusals == was.refusals
+    }
+}
+
 // Whether a call and its sender's budget changed just as `step` says.
 spec fn follows(step: Step, was: Call, now: Call, budget_was: Budget, budget: Budget) -> Bool {
   now.sent == was.sent and budget.first_attempts == budget_was.first_attempts and match step {
@@ -129,6 +145,10 @@ pub fn Call.receive_reply(
   claim result
     == if is_in_time { (old self).step_after(outcome, retry_ms, old budget) } else { :ignore }
   claim follows(result, old self, self, old budget, budget)
+  claim if is_in_time {
+    (old self).notes_out_of_time(outcome, retry_ms, old budget, budget)
+  }
+
   claim if (old self).is_over(attempt) { self == old self and budget == old budget }
 
   :waiting(expiry) = @state else return :ignore
@@ -151,6 +171,10 @@ pub fn Call.time_out(
   claim result
     == if is_awaited { (old self).step_after(:timeout, retry_ms, old budget) } else { :ignore }
   claim follows(result, old self, self, old budget, budget)
+  claim if is_awaited {
+    (old self).notes_out_of_time(:timeout, retry_ms, old budget, budget)
+  }
+
   claim if attempt <= @sent { @is_over(attempt) }
 
   if attempt != @sent or @state is not :waiting(_) { return :ignore }
