@@ -86,8 +86,8 @@ someone wrote as JSON with `ParseScenario`, since `json.Unmarshal` takes a missi
 
 A bad scenario gives `ErrInvalidScenario`, with a message that says what's wrong. One that needs more
 than `Options.MaxAttempts` or `Options.MaxSamples` gives `ErrTooLarge`, and no partial report. The
-default of a million attempts takes 1 to 3 s and 140 to 230 MB. A very large scenario takes more, such
-as 430 MB for 200,000 clients, and so does a large `Options.TopPaths`, such as 700 MB for every path
+default of a million attempts takes 1 to 3 s and 140 to 250 MB. A very large scenario takes more, such
+as 460 MB for 200,000 clients, and so does a large `Options.TopPaths`, such as 700 MB for every path
 of a chain of 4,000 services. Nothing caps a call's memory, and it can't be canceled.
 
 ## What's checked
@@ -99,18 +99,24 @@ of a chain of 4,000 services. Nothing caps a call's memory, and it can't be canc
   or after the attempt's expiry, is noted as late and does nothing else. A call succeeds when a good
   reply is delivered in time, and in no other way.
 - No call makes more attempts than its policy allows.
+- A call's deadline is its own, counted from its first attempt, or the one that a service which honors
+  deadlines passed down, whichever is sooner. No attempt is sent at or after it, and no call ends
+  after it. An attempt's timer is set for its timeout or that deadline, whichever is sooner.
+- A service that honors deadlines never starts a job that has no time left, or less than its minimum.
+  No other job is ever dropped.
 - Each retry is paid for by the budget of its own sender: the client, or the service whose job made
   the call. That budget has the scenario's settings, earns only from its owner's first attempts, and
   never holds more than its burst. So nobody retries more than their burst plus their percentage of
   first attempts. The report gives each sender's own count of retries sent.
 - A service's count of busy workers never passes the scenario's number, nor its queue the limit.
-- The report counts each attempt once at its service, as rejected, useful or wasted. The useful and
-  the wasted work add up to the work that the run recorded.
+- The report counts each attempt once at its service, as rejected, dropped, useful or wasted. The
+  useful and the wasted work add up to the work that the run recorded.
 
 **Also proved:**
 - The event loop can't run forever.
-- For one call: after a failure or a timeout it does retry if its limit and its budget allow it, and
-  otherwise ends with that outcome.
+- For one call: after a failure or a timeout it does retry if its limit, its deadline and its budget
+  allow it, and otherwise ends with that outcome. A retry that the deadline stops is counted as out of
+  time, and the budget neither pays for it nor refuses it. The length of the wait is only tested.
 - For the ranking of paths: they come in order of extra attempts, which are a path's attempts less its
   client's requests. One that an attempt took is left out only if the list is full, and then it has no
   more extra attempts than any that's in. Finding the paths, counting their attempts and passing the
@@ -124,18 +130,20 @@ encoded. They don't show that a scenario isn't wrongly refused, or that nothing 
 overflow are checked at run time, where a failure gives `ErrInternal` and no report.
 
 **Only tested:**
-- That events are scheduled for the right times and happen in order, including timers and backoffs,
-  and that the order within a millisecond favors no client, route or parallel call.
-- Which replies are good: that a rejection, an injected error or a failed child call makes a failure.
-- That every job that's accepted runs to its end, even if it's abandoned, holds one worker meanwhile,
-  and makes the right calls.
-- Which work is useful and which is wasted; blocked time, late replies and refused retries in the
-  report; each path's numbers, and the order of paths that tie; and the timeline.
+- That work, faults and backoffs take the right times, that events happen in order, and that the order
+  within a millisecond favors no client, route or parallel call.
+- Which replies are good: that a rejection, a drop, an injected error, a failed child call or a call
+  that there's no time to make gives a failure.
+- That every job that's accepted is dropped or runs to its end, even if it's abandoned, holds one
+  worker meanwhile, and makes the right calls, and that a dropped job passes its worker on at once.
+- Which work is useful and which is wasted; blocked time, late replies, and retries that were refused
+  or out of time in the report; each path's numbers, and the order of paths that tie; and the timeline.
+- That a scenario with no deadline settings gives the numbers that it gave before there were any.
 - Faults and the random settings: error percentages and how they add up, jitter, and that no two
   clients or services share their random numbers.
 - The checks on a scenario, the limits on a run, the JSON and the Go package.
 
 Whole reports are compared with a separate, plain model on thousands of small scenarios, with and
-without random settings, and the rules are tested on thousands more. The Go tests check that every
-setting reaches the library and every result comes back, and include concurrent calls and runs of the
-largest default size.
+without random settings and deadlines, and the rules are tested on thousands more. The Go tests check
+that every setting reaches the library and every result comes back, and include concurrent calls and
+runs of the largest default size.
