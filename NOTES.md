@@ -18,7 +18,8 @@ None.
    is its own or was passed down.
 10. A service that honors deadlines never starts a job that has no time left, or less than its minimum.
 11. A scenario that uses no `deadline_ms`, `honor_deadlines` or `min_time_left_ms` gives the numbers
-    that it gave before those settings existed, for the same seed.
+    that it gave before those settings existed, for the same seed. Likewise for `retry_after_ms`.
+12. When a rejection or a drop ends an attempt, its retry is never sent sooner than the service asked.
 
 ## Other rules
 - Time is in whole milliseconds. The network takes none, and a job may take none.
@@ -36,12 +37,20 @@ None.
   done, and the totals include it, though the timeline ends when the last client stops.
 - Failures, rejections, drops and timeouts are all retried, and the last attempt decides a call's
   outcome. A job whose child call timed out replies with a failure.
+- A rejection or a drop asks its sender to wait the service's `retry_after_ms`, counted from the reply,
+  and 0 means none. That one retry of that one call waits the longer of that and its own backoff, after
+  jitter. `max_backoff_ms` doesn't shorten what was asked, and later backoffs don't grow from it. A job
+  keeps its worker while its call waits, which is blocked time.
+- Timeouts, injected errors and jobs that fail ask for no wait, so none is passed up. Nor does a drop
+  whose reply is late, since the timeout has already ended that attempt.
 - A call's `deadline_ms` runs from its first attempt, and 0 means none. An attempt expires at its
   timeout or at that deadline, whichever is sooner, and either is an ordinary timeout.
-- A retry that would be sent at or after the deadline, given the jitter that was drawn, isn't sent, and
-  the call ends at once. The attempt limit is checked first, then the deadline, then the budget. So
-  such a retry counts as `out_of_time`, and is neither charged nor refused.
-- A deadline that no attempt or full backoff reaches changes no numbers, even with jitter.
+- A retry that would be sent at or after the deadline, given the jitter that was drawn and the wait that
+  the service asked for, isn't sent, and the call ends at once. The attempt limit is checked first,
+  then the deadline, then the budget. So such a retry counts as `out_of_time`, and is neither charged
+  nor refused.
+- A deadline that no attempt, full backoff or wait that was asked for reaches changes no numbers, even
+  with jitter.
 - At a service that honors deadlines, a job's deadline is the moment when its attempt expires. Each of
   its calls has that deadline, or its own if that's sooner. Other services pass none down.
 - Such a service drops a job when it would get a worker, if it has no time left or less than
@@ -53,7 +62,7 @@ None.
   none, and fails. The minimum plays no part in that, and no retry counts as `out_of_time`.
 - A retry budget is the sender's: a client's, or a service's, which all of that service's calls share.
   It doesn't limit the retries that arrive.
-- The budget is asked, and charged, when an attempt fails, before the backoff. If it refuses, the call
+- The budget is asked, and charged, when an attempt fails, before any wait. If it refuses, the call
   ends then. A burst of 0 allows no retries, whatever the percentage.
 - Useful work is work whose reply was used all the way up to an original request that succeeded. So a
   prompt, good reply to a service whose own requester has given up is wasted.
@@ -74,8 +83,11 @@ None.
 - A retry budget on a service that makes no calls is refused. A service that makes calls may have one
   even if none of them can retry, and so may any client.
 - A `min_time_left_ms` above 0 is refused on a service that doesn't honor deadlines.
+- A `retry_after_ms` above 0 is refused on a service that has no queue limit and doesn't honor
+  deadlines. A limit of 0 is a limit, and so is one that's never reached.
 - `preview -budget` gives its budget to every client, and to every service that makes calls.
 - `preview -deadlines` replaces every service's `honor_deadlines` and `min_time_left_ms`, so it accepts
-  a file that has only the latter. Calls keep their own `deadline_ms`.
+  a file that has only the latter, or a `retry_after_ms` with no queue limit. Calls keep their own
+  `deadline_ms`, and services their `retry_after_ms`.
 - The library doesn't cap a call's memory, and the backend can't cancel a call. It's for the backend
   to limit a scenario's size and keep its options small. README.md has the figures.
