@@ -2,7 +2,7 @@
 // original request is a call too.
 
 import random { Rng }
-import ./budget { Budget, max_number }
+import ./budget { Budget, Count, max_number }
 import ./scenario { CallPolicy, Positive }
 
 pub type AttemptLimit = Int where 1 <= it <= max_number
@@ -52,11 +52,12 @@ pub spec fn Call.is_before_deadline(self, at_ms: Int) -> Bool {
   if @deadline is some(deadline) { at_ms < deadline }
 }
 
-// When a retry would be sent, if the awaited attempt failed now.
-spec fn Call.retry_time(self, now: Int, policy: CallPolicy, dice: Rng) -> Int {
+// When a retry would be sent, if the awaited attempt failed now and the service asked for this
+// wait.
+spec fn Call.retry_time(self, now: Int, asked_ms: Int, policy: CallPolicy, dice: Rng) -> Int {
   var rolled = dice
   wait_ms = policy.draw_wait(@sent, edit rolled)
-  now + wait_ms
+  now + max(wait_ms, asked_ms)
 }
 
 // The step that has to follow when the awaited attempt has this outcome.
@@ -128,11 +129,13 @@ pub fn Call.send(edit self, expiry: Int, edit budget: Budget) {
   @state = :waiting(expiry)
 }
 
-// Handles the reply to an attempt. It's late from its expiry on, even if the timer hasn't fired.
+// Handles the reply to an attempt, which may ask for a wait before any retry. It's late from its
+// expiry on, even if the timer hasn't fired.
 pub fn Call.receive_reply(
   edit self,
   attempt: Int,
   is_ok: Bool,
+  asked_ms: Count,
   now: Int,
   policy: CallPolicy,
   edit dice: Rng,
@@ -140,7 +143,7 @@ pub fn Call.receive_reply(
 ) -> Step {
   spec is_in_time = attempt == old @sent and old @state is :waiting(limit) and now < limit
   spec outcome = if is_ok { Outcome.success } else { Outcome.failure }
-  spec retry_ms = (old self).retry_time(now, policy, old dice)
+  spec retry_ms = (old self).retry_time(now, asked_ms, policy, old dice)
 
   claim result
     == if is_in_time { (old self).step_after(outcome, retry_ms, old budget) } else { :ignore }
@@ -153,7 +156,14 @@ pub fn Call.receive_reply(
 
   :waiting(expiry) = @state else return :ignore
   if attempt != @sent or now >= expiry { return :ignore }
-  @close_attempt(if is_ok { :success } else { :failure }, now, policy, edit dice, edit budget)
+  @close_attempt(
+    if is_ok { :success } else { :failure },
+    asked_ms,
+    now,
+    policy,
+    edit dice,
+    edit budget,
+  )
 }
 
 // Handles an attempt's timer, which means nothing if the reply came first.
@@ -166,7 +176,7 @@ pub fn Call.time_out(
   edit budget: Budget,
 ) -> Step {
   spec is_awaited = attempt == old @sent and old @state is :waiting(_)
-  spec retry_ms = (old self).retry_time(now, policy, old dice)
+  spec retry_ms = (old self).retry_time(now, 0, policy, old dice)
 
   claim result
     == if is_awaited { (old self).step_after(:timeout, retry_ms, old budget) } else { :ignore }
@@ -178,12 +188,13 @@ pub fn Call.time_out(
   claim if attempt <= @sent { @is_over(attempt) }
 
   if attempt != @sent or @state is not :waiting(_) { return :ignore }
-  @close_attempt(:timeout, now, policy, edit dice, edit budget)
+  @close_attempt(:timeout, 0, now, policy, edit dice, edit budget)
 }
 
 fn Call.close_attempt(
   edit self,
   outcome: Outcome,
+  asked_ms: Count,
   now: Int,
   policy: CallPolicy,
   edit dice: Rng,
@@ -198,11 +209,11 @@ fn Call.close_attempt(
     drawn_ms: Int? = if is_near_deadline { policy.draw_wait(@sent, edit dice) } else { none }
 
     // The budget comes last, so that it isn't charged for a retry that's ruled out anyway.
-    if drawn_ms is some(wait_ms) and @is_too_late(now + wait_ms) {
+    if @is_too_late(now + asked_ms) or (drawn_ms is some(wait_ms) and @is_too_late(now + wait_ms)) {
       budget.note_out_of_time()
     } else if budget.pay_for_retry() {
       @state = :due
-      return :retry(now + (drawn_ms else policy.draw_wait(@sent, edit dice)))
+      return :retry(now + max(drawn_ms else policy.draw_wait(@sent, edit dice), asked_ms))
     }
   }
 

@@ -10,7 +10,7 @@ fn Call.expire(edit self, attempt: Int, now: Int, edit budget: Budget) -> Step {
 
 fn Call.reply(edit self, attempt: Int, is_ok: Bool, now: Int, edit budget: Budget) -> Step {
   var dice = random.new(0)
-  @receive_reply(attempt, is_ok, now, to("db", 100), edit dice, edit budget)
+  @receive_reply(attempt, is_ok, 0, now, to("db", 100), edit dice, edit budget)
 }
 
 test "a late reply revives neither the attempt that timed out nor the next one" {

@@ -328,9 +328,18 @@ fn Engine.deliver_reply(edit self, id: AttemptId) {
 
   attempt = @history.attempts[id]
   link = @plan.links[@history.calls[attempt.call].link]
+
+  // Only a rejection or a drop asks for a wait.
+  asked_ms = if attempt.fate is :served {
+    0
+  } else {
+    @plan.scenario.services[link.target].retry_after_ms
+  }
+
   step = @history.calls[attempt.call].call.receive_reply(
     attempt.number,
     attempt.is_ok,
+    asked_ms,
     @now,
     link.policy,
     edit @dice[link.sender],

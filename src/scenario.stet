@@ -35,6 +35,9 @@ pub data Service {
   // too, and if it has come, the job makes none and fails.
   honor_deadlines: Bool = false,
   min_time_left_ms: Count = 0,
+  // How long a rejection or a drop asks its sender to wait. The retry waits the longer of this and
+  // its own backoff.
+  retry_after_ms: Count = 0,
 }
 
 // A source of original requests. It keeps to its rate however earlier requests fare.
@@ -116,7 +119,7 @@ pub fn CallPolicy.backoff(self, failures: Int) -> Int {
   wait
 }
 
-// The wait that a retry really has, which is drawn from its backoff if the policy has jitter.
+// A retry's own wait, which is drawn from its backoff if the policy has jitter.
 pub fn CallPolicy.draw_wait(self, failures: Int, edit dice: Rng) -> Int {
   claim 0 <= result <= @backoff(failures) and (@jitter or result == @backoff(failures))
 
