@@ -59,6 +59,18 @@ test "a fault can't end before it begins, last no time, or fail more than every 
   expect refusal(small.replace(`"clients"`, faults)) == "invalid_scenario: {message}"
 }
 
+test "a retry_after_ms has the usual range, and needs a service that can reject or drop" {
+  asking = small.replace(`"work_ms"`, `"retry_after_ms": 90, "work_ms"`)
+  expect refusal(asking)
+    == `invalid_scenario: the service "db" has a retry_after_ms but never rejects or drops an `
+      + "attempt: it needs a queue_limit or honor_deadlines"
+
+  limited = asking.replace(`"work_ms"`, `"queue_limit": 0, "work_ms"`)
+  expect refusal(limited.replace("90", each("0", "1000000000"))) == "none"
+  expect refusal(limited.replace("90", each("-1", "1000000001")))
+    == `invalid_scenario: "services[0].retry_after_ms": must be 0 to 1000000000`
+}
+
 test "the default options are those that the Go package documents" {
   expect json.decode_strict<Options>(`{}`)
     == Options { max_attempts: 1_000_000, top_paths: 10, interval_ms: 1000, max_samples: 100_000 }

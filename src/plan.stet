@@ -11,6 +11,7 @@ pub type Problem =
   | long_delays(Text)
   | budget_without_calls(Text)
   | minimum_without_deadlines(Text)
+  | unused_retry_after(Text)
 
 pub Problem is Shown {
   fn text(self) -> Text {
@@ -25,6 +26,9 @@ pub Problem is Shown {
       :minimum_without_deadlines(name) =>
         "the service \"{name}\" has a min_time_left_ms but doesn't honor deadlines: "
           + "a minimum needs honor_deadlines"
+      :unused_retry_after(name) =>
+        "the service \"{name}\" has a retry_after_ms but never rejects or drops an attempt: "
+          + "it needs a queue_limit or honor_deadlines"
     }
   }
 }
@@ -112,6 +116,7 @@ pub fn Plan.new(take scenario: Scenario) -> Plan fails Problem {
   plan.refuse_long_delays()
   plan.refuse_budgets_without_calls()
   plan.refuse_minimums_without_deadlines()
+  plan.refuse_unused_retry_afters()
   plan
 }
 
@@ -144,6 +149,15 @@ fn Plan.refuse_minimums_without_deadlines(self) fails Problem {
   for service in @scenario.services {
     if service.min_time_left_ms > 0 and not service.honor_deadlines {
       fail :minimum_without_deadlines(service.name)
+    }
+  }
+}
+
+// Nor would a wait that only a rejection or a drop can ask for, at a service that has neither.
+fn Plan.refuse_unused_retry_afters(self) fails Problem {
+  for service in @scenario.services {
+    if service.retry_after_ms > 0 and service.queue_limit is none and not service.honor_deadlines {
+      fail :unused_retry_after(service.name)
     }
   }
 }

@@ -50,6 +50,14 @@ test "a minimum needs a service that honors deadlines" {
   expect plan_of([Service { ..api, honor_deadlines: true }]) succeeds
 }
 
+test "a retry_after_ms needs a service that can reject or drop" {
+  db = Service { ..service("db", []), retry_after_ms: each(1, 90) }
+  api = service("api", ["db"])
+  expect plan_of([api, db]) fails :unused_retry_after("db")
+  expect plan_of([api, Service { ..db, queue_limit: each(0, max_number) }]) succeeds
+  expect plan_of([api, Service { ..db, honor_deadlines: true }]) succeeds
+}
+
 test "each problem has a message that a customer can act on" {
   expect "{Problem.repeated_name("db")}" == `the name "db" is used twice`
   expect "{Problem.cycle(["a", "b"])}" == "these services call each other in a cycle: a, b"
