@@ -108,6 +108,16 @@ pub fn with_deadlines(take scenario: Scenario, edit rng: Rng) -> Scenario {
   scenario
 }
 
+pub fn with_retry_afters(take scenario: Scenario, edit rng: Rng) -> Scenario {
+  for edit service in scenario.services {
+    if service.queue_limit is not none or service.honor_deadlines {
+      service.retry_after_ms = rng.below(10)
+    }
+  }
+
+  scenario
+}
+
 fn expect_outcomes(got: Outcomes, requests: [Request]) {
   expect got.total == requests.size
   expect got.succeeded == requests.count(request => request.outcome == "success")
@@ -226,4 +236,11 @@ test "the report is the model's with deadlines too" (seed: Int) {
   }
 
   expect_agreement(with_deadlines(scenario, edit rng), rng.between(1, 7))
+}
+
+test "the report is the model's when services say when to retry" (seed: Int) {
+  var rng = random.new(seed)
+  var scenario = any_random_scenario(edit rng, seed)
+  if rng.chance(0.7) { scenario = with_deadlines(scenario, edit rng) }
+  expect_agreement(with_retry_afters(scenario, edit rng), rng.between(1, 7))
 }

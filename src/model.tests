@@ -215,17 +215,21 @@ fn World.hear(edit self, id: Int, outcome: Str) {
   @requests[at].awaited = none
   request = @requests[at]
   policy = request.policy
+  is_turned_away = outcome == "failure" and (@jobs[id].is_rejected or @jobs[id].is_dropped)
+  asked = if is_turned_away { @settings(policy.service).retry_after_ms } else { 0 }
   if outcome != "success" and request.tries < policy.max_attempts {
     edit wallet = @wallets[request.sender()]
     can_pay = wallet.allowance is none or wallet.hundredths >= 100
     doubled = policy.backoff_ms * Int(2).pow(request.tries - 1)
     var wait = min(doubled, policy.max_backoff_ms else policy.backoff_ms)
 
-    // Jitter is drawn only if it can make a difference.
-    if policy.jitter and (can_pay or @now + wait >= request.deadline) {
+    // Jitter is drawn only for a retry that may be sent, or a backoff that may reach the deadline.
+    may_send = can_pay and @now + asked < request.deadline
+    if policy.jitter and (may_send or @now + wait >= request.deadline) {
       wait = @dice[request.sender()].below(wait + 1)
     }
 
+    if wait < asked { wait = asked }
     if @now + wait >= request.deadline {
       wallet.out_of_time += 1
     } else if can_pay {

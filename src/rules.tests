@@ -1,8 +1,8 @@
 // Checks the rules in NOTES.md on whole runs, with all of the random settings, and with and without
-// deadlines.
+// deadlines and services that say when to retry.
 
 import random
-import ./agreement { any_random_scenario, with_deadlines }
+import ./agreement { any_random_scenario, with_deadlines, with_retry_afters }
 import ./engine
 import ./history { Attempt, History }
 import ./options { Options }
@@ -11,8 +11,10 @@ import ./report { Report }
 
 fn any_plan(seed: Int) -> Plan {
   var rng = random.new(seed)
-  scenario = any_random_scenario(edit rng, seed)
-  Plan(if each(false, true) { with_deadlines(scenario, edit rng) } else { scenario })
+  var scenario = any_random_scenario(edit rng, seed)
+  if each(false, true) { scenario = with_deadlines(scenario, edit rng) }
+  if each(false, true) { scenario = with_retry_afters(scenario, edit rng) }
+  Plan(scenario)
 }
 
 fn run(plan: Plan) -> History { engine.run(plan, 1_000_000) }
@@ -157,6 +159,25 @@ test "a service that honors deadlines starts just the jobs that have time, and w
 
     // Only its own work can keep a worker past the deadline.
     if service.honor_deadlines { expect job.replied_ms <= max(expiry, job.worked_ms) }
+  }
+}
+
+test "a retry waits as long as a rejection or a drop asked, and no longer unless it backs off" (
+  seed: Int,
+) {
+  plan = any_plan(seed)
+  history = run(plan)
+  for _, attempts in history.attempts.group_by(attempt => Int(attempt.call)) {
+    link = link_of(plan, history, attempts[0])
+    longest_backoff = link.policy.max_backoff_ms else link.policy.backoff_ms
+    for at in 1..attempts.size {
+      earlier = attempts[at - 1]
+      expiry = expiry_of(plan, history, earlier)
+      is_turned_away = earlier.fate is not :served and earlier.replied_ms < expiry
+      asked_ms = if is_turned_away { plan.scenario.services[link.target].retry_after_ms } else { 0 }
+      waited_ms = attempts[at].sent_ms - min(earlier.replied_ms, expiry)
+      expect asked_ms <= waited_ms <= max(asked_ms, longest_backoff)
+    }
   }
 }
 
