@@ -48,6 +48,11 @@ with a minimum of 15 it starts only jobs that it can finish.
 In a scenario, those are a service's `honor_deadlines` and `min_time_left_ms`. Any call may also have a
 `deadline_ms`, which covers all of its attempts and backoffs.
 
+### Retry after
+A service that has a queue limit or honors deadlines may set `retry_after_ms`, so that senders don't
+spend all of their attempts before there's room. An attempt that it rejects or drops is then retried
+after that long or the call's own backoff, whichever is longer, if the call's deadline leaves time.
+
 ## Call it from Go
 Build it as above, and put `require retrystorm v0.0.0` and `replace retrystorm => PATH/hosts/go` in
 your go.mod. Any number of goroutines may call `Simulate` at once.

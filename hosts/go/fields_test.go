@@ -24,7 +24,7 @@ func everySetting() (Scenario, Options) {
 			},
 		}, {
 			Name: "db", Workers: 2, QueueLimit: &queueLimit, WorkMs: 1, WorkSpreadMs: 7,
-			HonorDeadlines: true, MinTimeLeftMs: 4,
+			HonorDeadlines: true, MinTimeLeftMs: 4, RetryAfterMs: 6,
 		}},
 		Clients: []Client{{
 			Name: "users", PerSecond: 120, FromMs: 100, UntilMs: 2000, RandomArrivals: true,
@@ -49,7 +49,7 @@ const (
 			]
 		}, {
 			"name": "db", "workers": 2, "queue_limit": 3, "work_ms": 1, "work_spread_ms": 7,
-			"honor_deadlines": true, "min_time_left_ms": 4
+			"honor_deadlines": true, "min_time_left_ms": 4, "retry_after_ms": 6
 		}],
 		"clients": [{
 			"name": "users", "per_second": 120, "from_ms": 100, "until_ms": 2000, "random_arrivals": true,

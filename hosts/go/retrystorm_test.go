@@ -84,6 +84,8 @@ func TestRefusals(t *testing.T) {
 	idleMinimum.Services[0].MinTimeLeftMs = 60
 	badMinimum.Services[0].HonorDeadlines, badMinimum.Services[0].MinTimeLeftMs = true, -1
 	badDeadline.Clients[0].Call.DeadlineMs = -1
+	idleRetryAfter := crowded()
+	idleRetryAfter.Services[0].QueueLimit, idleRetryAfter.Services[0].RetryAfterMs = nil, 90
 	for _, c := range []struct {
 		scenario Scenario
 		options  Options
@@ -95,6 +97,8 @@ func TestRefusals(t *testing.T) {
 			"but doesn't honor deadlines: a minimum needs honor_deadlines"},
 		{badMinimum, Options{}, ErrInvalidScenario, `invalid scenario: "services[0].min_time_left_ms": must be 0 to 1000000000`},
 		{badDeadline, Options{}, ErrInvalidScenario, `invalid scenario: "clients[0].call.deadline_ms": must be 0 to 1000000000`},
+		{idleRetryAfter, Options{}, ErrInvalidScenario, `invalid scenario: the service "données" has a retry_after_ms ` +
+			"but never rejects or drops an attempt: it needs a queue_limit or honor_deadlines"},
 		{crowded(), Options{MaxAttempts: -1}, ErrInvalidOptions, `invalid options: "max_attempts": must be 1 to 1000000000`},
 		{crowded(), Options{MaxAttempts: 3}, ErrTooLarge, "too large: the scenario needs more than max_attempts, which is 3"},
 		{crowded(), Options{IntervalMs: 1, MaxSamples: 29}, ErrTooLarge,

@@ -62,6 +62,10 @@ type Service struct {
 	HonorDeadlines bool `json:"honor_deadlines,omitempty"`
 	// MinTimeLeftMs can be above 0 only with HonorDeadlines.
 	MinTimeLeftMs int64 `json:"min_time_left_ms,omitempty"`
+	// RetryAfterMs is how long a rejection or a drop asks its sender to wait. The retry waits the longer
+	// of this and its own backoff, and isn't sent if that would reach its call's deadline. A zero means
+	// none. It can be above 0 only with a QueueLimit or HonorDeadlines.
+	RetryAfterMs int64 `json:"retry_after_ms,omitempty"`
 }
 
 // A Client makes original requests from FromMs until just before UntilMs, however earlier ones fare.

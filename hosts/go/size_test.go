@@ -51,6 +51,17 @@ func TestAMillionStaleJobsInOneQueue(t *testing.T) {
 	expect(t, report.Services[0].Dropped, 999_999)
 }
 
+// No attempt has the minimum left, so each is dropped and asked for the longest wait there is.
+func TestAMillionOfTheLongestWaits(t *testing.T) {
+	scenario := chain(2, 1, CallPolicy{TimeoutMs: 1, MaxAttempts: 999_999})
+	scenario.Clients[0].Call.MaxAttempts = 1
+	db := &scenario.Services[1]
+	db.HonorDeadlines, db.MinTimeLeftMs, db.RetryAfterMs = true, 2, maxNumber
+	report := simulate(t, scenario)
+	expect(t, report.Services[1].Dropped, 999_999)
+	expect(t, report.Services[0].Wasted, Work{Jobs: 1, BlockedMs: 999_998 * maxNumber})
+}
+
 func TestAChainOfAHundredThousandServices(t *testing.T) {
 	report := simulate(t, chain(100_000, 1, CallPolicy{TimeoutMs: 1}))
 	expect(t, report.Clients[0].Requests, Outcomes{Total: 1, Succeeded: 1})

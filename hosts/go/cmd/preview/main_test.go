@@ -230,6 +230,36 @@ func TestTheDeadlinesFlagIsRefusedOutsideItsRange(t *testing.T) {
 	}
 }
 
+// The second request finds db busy from 10 ms to 100 ms.
+func TestRetryAfterIsReadFromTheFile(t *testing.T) {
+	const scenario = `{
+		"services": [{"name": "db", "workers": 1, "work_ms": 100, %s}],
+		"clients": [{"name": "users", "per_second": 100, "until_ms": 20,
+			"call": {"service": "db", "timeout_ms": 130, "max_attempts": 3, "backoff_ms": 20}}]
+	}`
+	for _, c := range []struct{ flags, settings, client, service string }{
+		{"", `"queue_limit": 0, "retry_after_ms": 0`, " users 2 1 1 0 ", " db 4 3 0 "},
+		{"", `"queue_limit": 0, "retry_after_ms": 89`, " users 2 2 0 0 ", " db 4 2 0 "},
+		{"", `"queue_limit": 0, "retry_after_ms": 90`, " users 2 2 0 0 ", " db 3 1 0 "},
+		// This would be refused without the flag, which lets db drop attempts.
+		{"-deadlines 100", `"retry_after_ms": 90`, " users 2 2 0 0 ", " db 3 0 1 "},
+	} {
+		words := command(t, append(strings.Fields(c.flags), fileOf(t, fmt.Sprintf(scenario, c.settings)))...)
+		if !strings.Contains(words, c.client) || !strings.Contains(words, c.service) {
+			t.Errorf("%s gave:\n%s", c.settings, words)
+		}
+	}
+}
+
+func TestTheStormKeepsItsNumbersWithoutRetryAfter(t *testing.T) {
+	for flags, want := range map[string]int{"": 5048, "-deadlines 15": 19_497} {
+		words := command(t, append(strings.Fields(flags), storm)...)
+		if got := numberAfter(t, " users 20000", words); got != want {
+			t.Errorf("with %q, %d succeeded", flags, got)
+		}
+	}
+}
+
 func TestTheIntervalFlagIsFollowedOrRefused(t *testing.T) {
 	for _, ms := range []int{5, 1000, 7000} {
 		_, timeline, _ := strings.Cut(command(t, "-interval", fmt.Sprint(ms), storm), " 0s ")
