@@ -109,6 +109,8 @@ of a chain of 4,000 services. Nothing caps a call's memory, and it can't be canc
   after it. An attempt's timer is set for its timeout or that deadline, whichever is sooner.
 - A service that honors deadlines never starts a job that has no time left, or less than its minimum.
   No other job is ever dropped.
+- When a rejection or a drop ends an attempt, its retry is never sent sooner than that service's
+  `retry_after_ms` after the reply is delivered.
 - Each retry is paid for by the budget of its own sender: the client, or the service whose job made
   the call. That budget has the scenario's settings, earns only from its owner's first attempts, and
   never holds more than its burst. So nobody retries more than their burst plus their percentage of
@@ -121,7 +123,8 @@ of a chain of 4,000 services. Nothing caps a call's memory, and it can't be canc
 - The event loop can't run forever.
 - For one call: after a failure or a timeout it does retry if its limit, its deadline and its budget
   allow it, and otherwise ends with that outcome. A retry that the deadline stops is counted as out of
-  time, and the budget neither pays for it nor refuses it. The length of the wait is only tested.
+  time, and the budget neither pays for it nor refuses it. Its wait is the longer of the backoff that
+  was drawn and what the reply asked for. The length of the backoff is only tested.
 - For the ranking of paths: they come in order of extra attempts, which are a path's attempts less its
   client's requests. One that an attempt took is left out only if the list is full, and then it has no
   more extra attempts than any that's in. Finding the paths, counting their attempts and passing the
@@ -139,16 +142,18 @@ overflow are checked at run time, where a failure gives `ErrInternal` and no rep
   within a millisecond favors no client, route or parallel call.
 - Which replies are good: that a rejection, a drop, an injected error, a failed child call or a call
   that there's no time to make gives a failure.
+- That only a rejection or a drop asks for a wait, and for no more than `retry_after_ms`.
 - That every job that's accepted is dropped or runs to its end, even if it's abandoned, holds one
   worker meanwhile, and makes the right calls, and that a dropped job passes its worker on at once.
 - Which work is useful and which is wasted; blocked time, late replies, and retries that were refused
   or out of time in the report; each path's numbers, and the order of paths that tie; and the timeline.
-- That a scenario with no deadline settings gives the numbers that it gave before there were any.
+- That a scenario with no deadline settings, or no `retry_after_ms`, gives the numbers that it gave
+  before those existed.
 - Faults and the random settings: error percentages and how they add up, jitter, and that no two
   clients or services share their random numbers.
 - The checks on a scenario, the limits on a run, the JSON and the Go package.
 
 Whole reports are compared with a separate, plain model on thousands of small scenarios, with and
-without random settings and deadlines, and the rules are tested on thousands more. The Go tests check
-that every setting reaches the library and every result comes back, and include concurrent calls and
-runs of the largest default size.
+without random settings, deadlines and `retry_after_ms`, and the rules are tested on thousands more.
+The Go tests check that every setting reaches the library and every result comes back, and include
+concurrent calls and runs of the largest default size.

@@ -1,6 +1,6 @@
 // Advances every request and its child calls, one event at a time, until no work is left.
 
-part proofs/deadlines, proofs/ending, proofs/lateness
+part proofs/deadlines, proofs/ending, proofs/lateness, proofs/waiting
 
 import random
 import ./budget { Budget }
@@ -71,19 +71,28 @@ type Engine {
   dice: List<random.Rng>,
   events: Heap<Event> = Heap(),
   now: Int = 0,
+  // Every wait that a service has asked for.
+  holds: ProofOnly<List<Hold>> = proof_only([]),
 }
   // These hold after every event, and not just when the run is over.
   claim @history.has_true_senders(@plan)
   claim @history.keeps_attempt_limits(@plan)
   claim @history.charges_senders(@plan)
   claim @has_true_expiries()
-  // No attempt is sent at or after its call's deadline, and no call ends after it.
+  // No attempt is sent at or after its call's deadline, and no call ends after it. Nor is a retry
+  // sent sooner than a service asked.
   claim every record in @history.calls { @has_true_deadline(record) }
   claim every attempt in @history.attempts {
     @may_send(Int(attempt.call), attempt.number, attempt.sent_ms)
   }
   claim every event in @events.items() { @is_timely(event.at_ms, event.action) }
   claim every method { @now == old @now and @ends_in_time_since(old self) }
+  // A wait that was asked for is never forgotten, and no other event can send the retry sooner.
+  claim every method except [perform, deliver_reply] { @holds == old @holds }
+  claim every hold in @holds {
+    @history.calls.get(hold.call) is some(record) and record.call.is_over(hold.number)
+  }
+  claim every id, record in @history.calls { @sends_of(id) <= Int(record.call.state is :due) }
   // A pool keeps to its own limits, and these are its service's.
   claim @stations.size == @plan.scenario.services.size and every node, station in @stations {
     service = @plan.scenario.services[node]
@@ -165,6 +174,7 @@ pub fn run(plan: Plan, max_attempts: Positive) -> History fails TooManyAttempts 
 
 fn Engine.perform(edit self, action: Action) {
   proved require @is_timely(@now, action)
+  proved require if action is :send(id) { @sends_of(Int(id)) == 0 }
   claim if succeeds { @events_left() < (old self).events_left() + action.weight() }
   claim if succeeds {
     every id in 0..(old @history.calls.size) {
@@ -183,6 +193,10 @@ fn Engine.perform(edit self, action: Action) {
     succeeds and @only_noted_late(Int(id), old self)
   }
 
+  // Each rejection or drop that ends an attempt asks for its service's wait, and nothing else does.
+  claim @holds
+    == old @holds + if action is :reply(id) { (old self).holds_from(Int(id)) } else { [] }
+
   match action {
     :begin_fault(index) => @apply_fault(index, 1)
     :end_fault(index) => @apply_fault(index, -1)
@@ -194,13 +208,13 @@ fn Engine.perform(edit self, action: Action) {
 }
 
 fn Engine.schedule(edit self, at_ms: Int, action: Action) {
-  proved require @is_timely(at_ms, action)
+  proved require @is_timely(at_ms, action) and action is not :send(_)
 
   @events.push(Event { at_ms, action }, is_sooner)
 }
 
 fn Engine.schedule_send(edit self, at_ms: Int, id: CallId) {
-  proved require @is_timely(at_ms, :send(id))
+  proved require @is_timely(at_ms, :send(id)) and @needs_send(Int(id))
 
   turn = turn_of(@plan.scenario.seed, @history.calls[id].request, at_ms)
   @events.push(Event { at_ms, action: :send(id), turn }, is_sooner)
@@ -274,7 +288,7 @@ fn Engine.open_call(edit self, link: LinkId, parent: AttemptId?, opened_ms: Int)
 }
 
 fn Engine.send(edit self, id: CallId) {
-  proved require @is_timely(@now, :send(id))
+  proved require @is_timely(@now, :send(id)) and @sends_of(Int(id)) == 0
   claim if succeeds { @is_tracked(Int(id)) }
   claim @events_left() <= (old self).events_left()
 
@@ -324,8 +338,10 @@ fn Engine.time_out(edit self, id: AttemptId) {
 fn Engine.deliver_reply(edit self, id: AttemptId) {
   claim if (old self).is_late(Int(id)) { succeeds and @only_noted_late(Int(id), old self) }
   claim @succeeded_only_by(:reply(id), old self)
+  claim @holds == old @holds + (old self).holds_from(Int(id))
   claim if succeeds { @events_left() <= (old self).events_left() }
 
+  spec new_holds = @holds_from(Int(id))
   attempt = @history.attempts[id]
   link = @plan.links[@history.calls[attempt.call].link]
 
@@ -346,11 +362,12 @@ fn Engine.deliver_reply(edit self, id: AttemptId) {
     edit @history.budgets[link.sender],
   )
   @history.attempts[id].was_in_time = step != :ignore
+  @holds = proof_only(@holds + new_holds)
   @follow(attempt.call, step)
 }
 
 fn Engine.follow(edit self, id: CallId, step: Step) {
-  proved require if step is :retry(at_ms) { @is_timely(at_ms, :send(id)) }
+  proved require if step is :retry(at_ms) { @is_timely(at_ms, :send(id)) and @needs_send(Int(id)) }
   claim if step is :retry(_) and (old self).waits_for(Int(id), :send(id)) { @is_tracked(Int(id)) }
   claim if succeeds {
     @events_left() <= (old self).events_left() + Int(step != :ignore)

@@ -28,6 +28,7 @@ spec fn Engine.may_send(self, call: Int, number: Int, at_ms: Int) -> Bool {
   @history.calls.get(call) is some(record)
     and record.call.is_before_deadline(at_ms)
     and (number > 1 or at_ms == record.opened_ms)
+    and @has_waited(call, number, at_ms)
 }
 
 // Whether this is a right time for an action. A timer fires just when its attempt expires.
