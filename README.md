@@ -96,21 +96,25 @@ as 460 MB for 200,000 clients, and so does a large `Options.TopPaths`, such as 7
 of a chain of 4,000 services. Nothing caps a call's memory, and it can't be canceled.
 
 ## What's checked
+A *call* is a client's request, or one that a service makes. It sends one *attempt* at a time, and an
+attempt that a service accepts is a *job*. An attempt *expires* at its timeout or its call's deadline,
+whichever is sooner.
+
 **Proved** of the event loop that `Simulate` runs, for every scenario that gets a report:
 - Each client makes just the number of requests that its rate and times call for. Every request and
   child call ends, and its outcome never changes afterward. The report counts each request once, as
   its own client's success, failure or timeout.
-- An attempt whose timer has fired is never awaited again. A reply to it, or one that's delivered at
-  or after the attempt's expiry, is noted as late and does nothing else. A call succeeds when a good
-  reply is delivered in time, and in no other way.
+- An attempt is set to time out when it expires, and once it has timed out, nothing revives it. A reply
+  that's delivered at or after its expiry is noted as late and does nothing else. A call succeeds when
+  a good reply is delivered in time, and in no other way.
 - No call makes more attempts than its policy allows.
 - A call's deadline is its own, counted from its first attempt, or the one that a service which honors
   deadlines passed down, whichever is sooner. No attempt is sent at or after it, and no call ends
-  after it. An attempt's timer is set for its timeout or that deadline, whichever is sooner.
+  after it.
 - A service that honors deadlines never starts a job that has no time left, or less than its minimum.
-  No other job is ever dropped.
-- When a rejection or a drop ends an attempt, its retry is never sent sooner than that service's
-  `retry_after_ms` after the reply is delivered.
+  No other job is ever recorded as dropped.
+- When an attempt ends with a reply that's recorded as a rejection or a drop, its retry waits at least
+  that service's `retry_after_ms`, counted from the reply.
 - Each retry is paid for by the budget of its own sender: the client, or the service whose job made
   the call. That budget has the scenario's settings, earns only from its owner's first attempts, and
   never holds more than its burst. So nobody retries more than their burst plus their percentage of
@@ -138,8 +142,13 @@ encoded. They don't show that a scenario isn't wrongly refused, or that nothing 
 overflow are checked at run time, where a failure gives `ErrInternal` and no report.
 
 **Only tested:**
-- That work, faults and backoffs take the right times, that events happen in order, and that the order
-  within a millisecond favors no client, route or parallel call.
+- That nothing but a service's queue rejects an attempt, and that each rejection and drop is recorded
+  as one. The proved rules on drops, `retry_after_ms` and the report's counts rely on that record.
+- That requests begin at the right times, that work, faults and backoffs take the right times, and
+  that events happen in order.
+- That the order within a millisecond favors no client, whatever its route, and that the order in which
+  parallel calls are listed favors none of them. But among one request's attempts, the call that was
+  made first goes first, so a direct call wins a tie with one that goes through another service.
 - Which replies are good: that a rejection, a drop, an injected error, a failed child call or a call
   that there's no time to make gives a failure.
 - That only a rejection or a drop asks for a wait, and for no more than `retry_after_ms`.
