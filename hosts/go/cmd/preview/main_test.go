@@ -28,6 +28,30 @@ func fileOf(t *testing.T, contents string) string {
 	return path
 }
 
+// stormWith returns a file that has the example, with a change.
+func stormWith(t *testing.T, change func(*retrystorm.Scenario)) string {
+	t.Helper()
+	scenario, err := load(storm)
+	if err != nil {
+		t.Fatal(err)
+	}
+	change(&scenario)
+	data, err := json.Marshal(scenario)
+	if err != nil {
+		t.Fatal(err)
+	}
+	return fileOf(t, string(data))
+}
+
+func expectRefusal(t *testing.T, path, message string) {
+	t.Helper()
+	var out strings.Builder
+	err := preview(&out, path, nil, nil, retrystorm.Options{})
+	if !errors.Is(err, retrystorm.ErrInvalidScenario) || err.Error() != "invalid scenario: "+message || out.Len() != 0 {
+		t.Errorf("got %v and %d bytes of report, want %s", err, out.Len(), message)
+	}
+}
+
 // The example's fault lasts from 10 s to 12 s.
 func TestStormSustainsItselfUnlessRetriesHaveABudget(t *testing.T) {
 	for _, c := range []struct {
@@ -154,6 +178,53 @@ func TestTheBudgetFlagDoesWhatBudgetsInTheFileWould(t *testing.T) {
 		if command(t, "-budget", fmt.Sprint(percent), storm) != command(t, fileOf(t, string(data))) {
 			t.Errorf("-budget %d gave another preview", percent)
 		}
+	}
+}
+
+func TestAPercentageNeedsABurst(t *testing.T) {
+	const message = `the retry budget of %q has a burst of 0, so it allows no retries: ` +
+		"a percentage needs a burst of at least 1"
+	for _, percent := range []int64{1, 100} {
+		budget := &retrystorm.RetryBudget{Percent: percent}
+		for _, perSecond := range []int64{500, 0} {
+			path := stormWith(t, func(s *retrystorm.Scenario) {
+				s.Clients[0].RetryBudget, s.Clients[0].PerSecond = budget, perSecond
+			})
+			expectRefusal(t, path, fmt.Sprintf(message, "users"))
+		}
+		path := stormWith(t, func(s *retrystorm.Scenario) { s.Services[0].RetryBudget = budget })
+		expectRefusal(t, path, fmt.Sprintf(message, "api"))
+	}
+}
+
+// stormWithBudgets returns a file that has the example, with this budget on users and on api.
+func stormWithBudgets(t *testing.T, budget retrystorm.RetryBudget) string {
+	t.Helper()
+	return stormWith(t, func(s *retrystorm.Scenario) {
+		s.Clients[0].RetryBudget, s.Services[0].RetryBudget = &budget, &budget
+	})
+}
+
+func TestABudgetWithABurstOrNoPercentageKeepsItsNumbers(t *testing.T) {
+	for budget, want := range map[retrystorm.RetryBudget]int{
+		{Percent: 0, Burst: 0}:   18_249,
+		{Percent: 0, Burst: 5}:   18_237,
+		{Percent: 10, Burst: 1}:  17_117,
+		{Percent: 100, Burst: 1}: 5048,
+	} {
+		if got := numberAfter(t, " users 20000", command(t, stormWithBudgets(t, budget))); got != want {
+			t.Errorf("with %+v, %d succeeded", budget, got)
+		}
+	}
+}
+
+func TestTheBudgetFlagReplacesAPercentageWithNoBurst(t *testing.T) {
+	path := stormWithBudgets(t, retrystorm.RetryBudget{Percent: 100})
+	if out, err := exec.Command("go", "run", ".", path).Output(); err == nil || len(out) != 0 {
+		t.Errorf("without the flag, got %v and %d bytes of report", err, len(out))
+	}
+	if command(t, "-budget", "10", path) != command(t, "-budget", "10", storm) {
+		t.Error("-budget 10 gave another preview")
 	}
 }
 
