@@ -27,6 +27,10 @@ pub type Budget {
   }
   // A long calm can't save up for a larger storm.
   claim if @allowance is some(allowed) { @hundredths <= 100 * allowed.burst }
+  // Until it has paid for a retry it's full, and so refuses none unless it can't hold one.
+  claim if @allowance is some(allowed) and @retries == 0 {
+    @hundredths == 100 * allowed.burst and (@refusals == 0 or allowed.burst == 0)
+  }
   claim every method { @allowance == old @allowance }
 
 pub fn Budget.new(allowance: Allowance?) -> Budget {

@@ -139,6 +139,15 @@ pub fn run(plan: Plan, max_attempts: Positive) -> History fails TooManyAttempts 
     }
   }
 
+  // A budget with a percentage never turns retries off: it refuses one only if it paid for another.
+  claim if succeeds {
+    every node, budget in result.budgets {
+      if plan.scenario.allowance_of(node) is some(allowed) and allowed.percent > 0 {
+        budget.refusals == 0 or result.retries_by(plan, node) > 0
+      }
+    }
+  }
+
   services = plan.scenario.services
   budgets = services.map(service => Budget(service.retry_budget))
     + plan.scenario.clients.map(client => Budget(client.retry_budget))
