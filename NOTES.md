@@ -18,8 +18,10 @@ None.
    is its own or was passed down.
 10. A service that honors deadlines never starts a job that has no time left, or less than its minimum.
 11. A scenario that uses no `deadline_ms`, `honor_deadlines` or `min_time_left_ms` gives the numbers
-    that it gave before those settings existed, for the same seed. Likewise for `retry_after_ms`.
+    that it gave before those settings existed, for the same seed. Likewise for `retry_after_ms`. The
+    exception is a scenario that rule 13 refuses.
 12. When a rejection or a drop ends an attempt, its retry is never sent sooner than the service asked.
+13. No scenario gets a report if it has a budget with a percentage above 0 and a burst of 0.
 
 ## Other rules
 - Time is in whole milliseconds. The network takes none, and a job may take none.
@@ -63,7 +65,7 @@ None.
 - A retry budget is the sender's: a client's, or a service's, which all of that service's calls share.
   It doesn't limit the retries that arrive.
 - The budget is asked, and charged, when an attempt fails, before any wait. If it refuses, the call
-  ends then. A burst of 0 allows no retries, whatever the percentage.
+  ends then. A budget of 0% may have any burst, and with a burst of 0 it turns retries off.
 - Useful work is work whose reply was used all the way up to an original request that succeeded. So a
   prompt, good reply to a service whose own requester has given up is wasted.
 - A fault affects a job according to when it gets a worker, and for the whole of its own work.
@@ -82,10 +84,13 @@ None.
   a rate of 0, since that's how a customer switches them off.
 - A retry budget on a service that makes no calls is refused. A service that makes calls may have one
   even if none of them can retry, and so may any client.
+- A percentage with no burst is refused even if its client is switched off, nobody calls its service or
+  no call can retry. The message names its client or service.
 - A `min_time_left_ms` above 0 is refused on a service that doesn't honor deadlines.
 - A `retry_after_ms` above 0 is refused on a service that has no queue limit and doesn't honor
   deadlines. A limit of 0 is a limit, and so is one that's never reached.
-- `preview -budget` gives its budget to every client, and to every service that makes calls.
+- `preview -budget` gives its budget to every client, and to every service that makes calls. That
+  replaces their own, so it accepts a file in which one of them has a percentage with no burst.
 - `preview -deadlines` replaces every service's `honor_deadlines` and `min_time_left_ms`, so it accepts
   a file that has only the latter, or a `retry_after_ms` with no queue limit. Calls keep their own
   `deadline_ms`, and services their `retry_after_ms`.

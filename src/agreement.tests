@@ -23,11 +23,11 @@ fn any_policy(edit rng: Rng, service: Int) -> CallPolicy {
 }
 
 fn any_budget(edit rng: Rng) -> Allowance? {
-  if rng.chance(0.5) {
-    Allowance { percent: 25 * rng.below(6), burst: rng.below(3) }
-  } else {
-    none
-  }
+  if not rng.chance(0.5) { return none }
+  (percent, burst) = (25 * rng.below(6), rng.below(3))
+
+  // A percentage with no burst is refused.
+  Allowance { percent: if burst > 0 { percent } else { 0 }, burst }
 }
 
 // A service calls only later ones, so there's no cycle.

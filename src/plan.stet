@@ -10,6 +10,7 @@ pub type Problem =
   | cycle(List<Text>)
   | long_delays(Text)
   | budget_without_calls(Text)
+  | percent_without_burst(Text)
   | minimum_without_deadlines(Text)
   | unused_retry_after(Text)
 
@@ -23,6 +24,9 @@ pub Problem is Shown {
       :budget_without_calls(name) =>
         "the service \"{name}\" has a retry budget but makes no calls: "
           + "a budget limits the retries that its owner sends, so it belongs on the callers"
+      :percent_without_burst(name) =>
+        "the retry budget of \"{name}\" has a burst of 0, so it allows no retries: "
+          + "a percentage needs a burst of at least 1"
       :minimum_without_deadlines(name) =>
         "the service \"{name}\" has a min_time_left_ms but doesn't honor deadlines: "
           + "a minimum needs honor_deadlines"
@@ -48,6 +52,8 @@ pub type Plan {
   pub readonly fault_targets: List<Size>,
 }
   claim is_wired(@scenario, @links, @links_from)
+  // Only a plan can be run, so no other scenario gets a report.
+  claim has_bursts(@scenario)
 
 // Whether the links say what the scenario does.
 spec fn is_wired(scenario: Scenario, links: [Link], links_from: [List<LinkId>]) -> Bool {
@@ -65,6 +71,13 @@ spec fn is_wired(scenario: Scenario, links: [Link], links_from: [List<LinkId>]) 
         and link.sender == node
         and scenario.policies_of(node).get(at) == link.policy
     }
+  }
+}
+
+// Whether each budget that earns retries can hold one.
+spec fn has_bursts(scenario: Scenario) -> Bool {
+  every node in 0..scenario.node_count() {
+    if scenario.allowance_of(node) is some(allowed) and allowed.percent > 0 { allowed.burst >= 1 }
   }
 }
 
@@ -89,6 +102,7 @@ pub fn Plan.new(take scenario: Scenario) -> Plan fails Problem {
   policies = scenario.services.map(service => service.calls)
     + scenario.clients.map(client => List.filled(1, client.call))
   fault_targets = scenario.faults.map(fault => find_service(scenario, nodes, fault.service))
+  refuse_percents_without_bursts(scenario, names)
   links_from = List.filled(names.size, List<LinkId>())
   var plan = Plan { scenario, links: [], names, links_from, fault_targets }
   prove every node, outgoing in policies { outgoing == plan.scenario.policies_of(node) }
@@ -118,6 +132,19 @@ pub fn Plan.new(take scenario: Scenario) -> Plan fails Problem {
   plan.refuse_minimums_without_deadlines()
   plan.refuse_unused_retry_afters()
   plan
+}
+
+// Such a budget would send no retries, and a customer would take a generous one for a cure.
+fn refuse_percents_without_bursts(scenario: Scenario, names: [Text]) fails Problem {
+  claim succeeds == has_bursts(scenario)
+
+  budgets = scenario.services.map(service => service.retry_budget)
+    + scenario.clients.map(client => client.retry_budget)
+  for node, budget in budgets {
+    if budget is some(allowed) and allowed.percent > 0 and allowed.burst == 0 {
+      fail :percent_without_burst(names[node])
+    }
+  }
 }
 
 // Every job makes all of its calls, so a request that entered a cycle would never leave it.

@@ -14,6 +14,15 @@ fn plan_of(services: List<Service>) -> Plan {
   Plan(Scenario { services, clients: [Client { name: "users", per_second: 1, until_ms: 1, call }] })
 }
 
+// Its client is switched off, nobody calls idle, and no call can retry.
+fn quiet_scenario() -> Scenario {
+  call = CallPolicy { service: "api", timeout_ms: 9 }
+  Scenario {
+    services: [service("api", []), service("idle", ["api", "db"]), service("db", [])],
+    clients: [Client { name: "users", per_second: 0, until_ms: 1, call }],
+  }
+}
+
 test "two ways to reach one service aren't a cycle" {
   plan = plan_of([service("api", ["auth", "db"]), service("auth", ["db"]), service("db", [])])
   expect plan.links.map(link => (link.sender, link.target)) == [(0, 1), (0, 2), (1, 2), (3, 0)]
@@ -42,6 +51,23 @@ test "a budget needs a service that makes calls, even if they can't retry" {
   (api, db) = (service("api", ["db"]), service("db", []))
   expect plan_of([api, Service { ..db, retry_budget }]) fails :budget_without_calls("db")
   expect plan_of([Service { ..api, retry_budget }, db]).links.size == 2
+}
+
+test "a percentage needs a burst, even for a client that's off or a service that nobody calls" {
+  retry_budget = Allowance { percent: each(0, 1, 100, max_number), burst: each(0, 1, max_number) }
+  owner = each("users", "idle")
+  var scenario = quiet_scenario()
+  if owner == "users" {
+    scenario.clients[0].retry_budget = retry_budget
+  } else {
+    scenario.services[1].retry_budget = retry_budget
+  }
+
+  if retry_budget.percent == 0 or retry_budget.burst >= 1 {
+    expect Plan(scenario) succeeds
+  } else {
+    expect Plan(scenario) fails :percent_without_burst(name) and name == owner
+  }
 }
 
 test "a minimum needs a service that honors deadlines" {

@@ -100,7 +100,8 @@ type CallPolicy struct {
 }
 
 // A RetryBudget earns Percent hundredths of a retry for each first attempt. It starts with Burst
-// retries, and never holds more, so a Burst of 0 allows no retries at all.
+// retries, and never holds more, so a Percent above 0 needs a Burst of at least 1. With both at 0, it
+// turns retries off.
 type RetryBudget struct {
 	Percent int64 `json:"percent"`
 	Burst   int64 `json:"burst"`
