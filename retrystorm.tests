@@ -71,6 +71,30 @@ test "a retry_after_ms has the usual range, and needs a service that can reject 
     == `invalid_scenario: "services[0].retry_after_ms": must be 0 to 1000000000`
 }
 
+test "jitter and a largest backoff need a backoff" {
+  (settings, named) = each(
+    (`"jitter": true`, "jitter"),
+    (`"max_backoff_ms": 5000`, "max_backoff_ms"),
+    (`"jitter": true, "max_backoff_ms": 5000`, "jitter"),
+  )
+
+  scenario = """
+    \{"services": [\{"name": "db", "workers": 1, "work_ms": 100, "queue_limit": 0,
+                   "retry_after_ms": {each(0, 90)}}],
+     "clients": [\{"name": "users", "per_second": 100, "until_ms": 20,
+                  "call": \{"service": "db", "timeout_ms": 1000, "max_attempts": {each(10, 1)},
+                           {settings}}}]}
+    """
+
+  expect refusal(scenario)
+    == `invalid_scenario: the call from "users" to "db" has no backoff: `
+      + "{named} needs backoff_ms"
+  expect refusal(scenario.replace(settings, `"backoff_ms": 1, ` + settings)) == "none"
+  expect refusal(
+    scenario.replace(settings, `"backoff_ms": 0, "max_backoff_ms": 0, "jitter": false`)
+  ) == "none"
+}
+
 test "the default options are those that the Go package documents" {
   expect json.decode_strict<Options>(`{}`)
     == Options { max_attempts: 1_000_000, top_paths: 10, interval_ms: 1000, max_samples: 100_000 }

@@ -228,6 +228,11 @@ func TestTheBudgetFlagReplacesAPercentageWithNoBurst(t *testing.T) {
 	}
 }
 
+func TestJitterNeedsABackoff(t *testing.T) {
+	path := stormWith(t, func(s *retrystorm.Scenario) { s.Services[0].Calls[1].BackoffMs = 0 })
+	expectRefusal(t, path, `the call from "api" to "db" has no backoff: jitter needs backoff_ms`)
+}
+
 // numberAfter returns the number that follows a pattern in what the command printed.
 func numberAfter(t *testing.T, pattern, words string) int {
 	t.Helper()
