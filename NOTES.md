@@ -21,7 +21,8 @@ None.
     that it gave before those settings existed, for the same seed. Likewise for `retry_after_ms`. The
     exception is a scenario that rule 13 refuses.
 12. When a rejection or a drop ends an attempt, its retry is never sent sooner than the service asked.
-13. No scenario gets a report if it has a budget with a percentage above 0 and a burst of 0.
+13. No scenario gets a report if it has a budget with a percentage above 0 and a burst of 0, or a call
+    with `jitter` or a `max_backoff_ms` above 0 and a `backoff_ms` of 0.
 
 ## Other rules
 - Time is in whole milliseconds. The network takes none, and a job may take none.
@@ -84,8 +85,9 @@ None.
   a rate of 0, since that's how a customer switches them off.
 - A retry budget on a service that makes no calls is refused. A service that makes calls may have one
   even if none of them can retry, and so may any client.
-- A percentage with no burst is refused even if its client is switched off, nobody calls its service or
-  no call can retry. The message names its client or service.
+- Rule 13 applies even if the client is switched off, nobody calls the service or the call can't retry.
+  The message names the budget's owner, or else the caller, the service that it calls and the setting,
+  which is `jitter` if the call has both.
 - A `min_time_left_ms` above 0 is refused on a service that doesn't honor deadlines.
 - A `retry_after_ms` above 0 is refused on a service that has no queue limit and doesn't honor
   deadlines. A limit of 0 is a limit, and so is one that's never reached.

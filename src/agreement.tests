@@ -13,12 +13,15 @@ import ./timeline { Sample }
 
 fn any_policy(edit rng: Rng, service: Int) -> CallPolicy {
   backoff_ms = rng.below(4)
+
+  // With no backoff, a largest one above 0 is refused, and so is jitter.
+  growth_ms = if backoff_ms > 0 { rng.below(9) } else { 0 }
   CallPolicy {
     service: "s{service}",
     timeout_ms: rng.between(1, 20),
     max_attempts: rng.between(1, 4),
     backoff_ms,
-    max_backoff_ms: if rng.chance(0.5) { backoff_ms + rng.below(9) } else { none },
+    max_backoff_ms: if rng.chance(0.5) { backoff_ms + growth_ms } else { none },
   }
 }
 
@@ -82,12 +85,12 @@ pub fn any_random_scenario(edit rng: Rng, seed: Int) -> Scenario {
   scenario.seed = seed
   for edit service in scenario.services {
     service.work_spread_ms = rng.below(6)
-    for edit call in service.calls { call.jitter = rng.chance(0.5) }
+    for edit call in service.calls { call.jitter = rng.chance(0.5) and call.backoff_ms > 0 }
   }
 
   for edit client in scenario.clients {
     client.random_arrivals = rng.chance(0.5)
-    client.call.jitter = rng.chance(0.5)
+    client.call.jitter = rng.chance(0.5) and client.call.backoff_ms > 0
   }
 
   for edit fault in scenario.faults { fault.error_percent = rng.below(101) }

@@ -48,11 +48,12 @@ test "callers that put the same load on a service fare alike, however they're li
   seed = each(0..100)
   var rng = random.new(seed)
   per_ms = rng.between(1, 4)
-  call = CallPolicy {
+  var call = CallPolicy {
     ..to("db", rng.between(8, 20), rng.between(1, 3)),
     backoff_ms: rng.below(4),
-    jitter: rng.chance(0.5),
   }
+
+  call.jitter = rng.chance(0.5) and call.backoff_ms > 0
 
   direct = Client {
     name: "direct",

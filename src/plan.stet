@@ -11,6 +11,7 @@ pub type Problem =
   | long_delays(Text)
   | budget_without_calls(Text)
   | percent_without_burst(Text)
+  | missing_backoff(caller: Text, service: Text, setting: Text)
   | minimum_without_deadlines(Text)
   | unused_retry_after(Text)
 
@@ -27,6 +28,8 @@ pub Problem is Shown {
       :percent_without_burst(name) =>
         "the retry budget of \"{name}\" has a burst of 0, so it allows no retries: "
           + "a percentage needs a burst of at least 1"
+      :missing_backoff(caller, service, setting) =>
+        "the call from \"{caller}\" to \"{service}\" has no backoff: {setting} needs backoff_ms"
       :minimum_without_deadlines(name) =>
         "the service \"{name}\" has a min_time_left_ms but doesn't honor deadlines: "
           + "a minimum needs honor_deadlines"
@@ -54,6 +57,7 @@ pub type Plan {
   claim is_wired(@scenario, @links, @links_from)
   // Only a plan can be run, so no other scenario gets a report.
   claim has_bursts(@scenario)
+  claim every node in 0..@scenario.node_count() { has_backoffs(@scenario.policies_of(node)) }
 
 // Whether the links say what the scenario does.
 spec fn is_wired(scenario: Scenario, links: [Link], links_from: [List<LinkId>]) -> Bool {
@@ -81,6 +85,13 @@ spec fn has_bursts(scenario: Scenario) -> Bool {
   }
 }
 
+// Whether each call that varies or lengthens its backoff has one.
+spec fn has_backoffs(policies: [CallPolicy]) -> Bool {
+  every policy in policies {
+    if policy.jitter or (policy.max_backoff_ms else 0) > 0 { policy.backoff_ms >= 1 }
+  }
+}
+
 pub fn Plan.new(take scenario: Scenario) -> Plan fails Problem {
   claim if succeeds { result.scenario == old scenario }
 
@@ -103,6 +114,7 @@ pub fn Plan.new(take scenario: Scenario) -> Plan fails Problem {
     + scenario.clients.map(client => List.filled(1, client.call))
   fault_targets = scenario.faults.map(fault => find_service(scenario, nodes, fault.service))
   refuse_percents_without_bursts(scenario, names)
+  refuse_missing_backoffs(policies, names)
   links_from = List.filled(names.size, List<LinkId>())
   var plan = Plan { scenario, links: [], names, links_from, fault_targets }
   prove every node, outgoing in policies { outgoing == plan.scenario.policies_of(node) }
@@ -143,6 +155,21 @@ fn refuse_percents_without_bursts(scenario: Scenario, names: [Text]) fails Probl
   for node, budget in budgets {
     if budget is some(allowed) and allowed.percent > 0 and allowed.burst == 0 {
       fail :percent_without_burst(names[node])
+    }
+  }
+}
+
+// A backoff of 0 stays 0 however it's doubled or jittered, and a customer would conclude that
+// backoff doesn't help.
+fn refuse_missing_backoffs(policies: [List<CallPolicy>], names: [Text]) fails Problem {
+  claim succeeds == every outgoing in policies { has_backoffs(outgoing) }
+
+  for node, outgoing in policies {
+    for policy in outgoing {
+      if policy.backoff_ms == 0 and (policy.jitter or (policy.max_backoff_ms else 0) > 0) {
+        setting = if policy.jitter { "jitter" } else { "max_backoff_ms" }
+        fail :missing_backoff(names[node], policy.service, setting)
+      }
     }
   }
 }

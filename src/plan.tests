@@ -70,6 +70,26 @@ test "a percentage needs a burst, even for a client that's off or a service that
   }
 }
 
+test "jitter and a largest backoff need a backoff, even in a call that's never made" {
+  (call, setting) = each(
+    (CallPolicy { service: "db", timeout_ms: 9, jitter: true }, "jitter"),
+    (CallPolicy { service: "db", timeout_ms: 9, jitter: true, max_backoff_ms: 0 }, "jitter"),
+    (CallPolicy { service: "db", timeout_ms: 9, max_backoff_ms: 1 }, "max_backoff_ms"),
+  )
+
+  caller = each("users", "idle")
+  var scenario = quiet_scenario()
+  if caller == "users" {
+    scenario.clients[0].call = call
+  } else {
+    scenario.services[1].calls[1] = call
+  }
+
+  expect Plan(scenario) fails :missing_backoff(name, "db", named)
+    and name == caller
+    and named == setting
+}
+
 test "a minimum needs a service that honors deadlines" {
   api = Service { ..service("api", []), min_time_left_ms: each(1, 60) }
   expect plan_of([service("db", []), api]) fails :minimum_without_deadlines("api")

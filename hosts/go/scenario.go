@@ -92,7 +92,8 @@ type CallPolicy struct {
 	// MaxAttempts counts the first attempt, so 1 means no retries. A zero means 1.
 	MaxAttempts int64 `json:"max_attempts,omitempty"`
 	// BackoffMs is the wait before the first retry. It doubles for each later one, up to
-	// MaxBackoffMs, and stays the same if that's zero.
+	// MaxBackoffMs, and stays the same if that's zero. With no BackoffMs, a call can have neither
+	// a MaxBackoffMs nor Jitter.
 	BackoffMs    int64 `json:"backoff_ms,omitempty"`
 	MaxBackoffMs int64 `json:"max_backoff_ms,omitempty"`
 	// Jitter waits a random time from 0 to the backoff, and not all of it.
