@@ -67,3 +67,18 @@ func TestTheFirstExamplePrintsTheSameFromAVendoredCopyAlone(t *testing.T) {
 	}
 	expect(t, run(t, folder, "go", "run", "."), want)
 }
+
+// A build needs only some of them, but a release also has notices that must be shipped with it.
+func TestAVendoredCopyHasEveryFileOfTheLibrary(t *testing.T) {
+	folder := backend(t, readmeExample(t, 0), ".")
+	run(t, folder, "go", "mod", "vendor")
+	files, err := os.ReadDir("native")
+	if err != nil {
+		t.Fatal(err)
+	}
+	for _, file := range files {
+		if _, err := os.Stat(filepath.Join(folder, "vendor/retrystorm/native", file.Name())); err != nil {
+			t.Error(file.Name(), "wasn't vendored")
+		}
+	}
+}
