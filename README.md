@@ -55,7 +55,8 @@ after that long or the call's own backoff, whichever is longer, if the call's de
 
 ## Call it from Go
 Build it as above, and put `require retrystorm v0.0.0` and `replace retrystorm => PATH/hosts/go` in
-your go.mod. Any number of goroutines may call `Simulate` at once.
+your go.mod. If you vendor your modules, `go mod vendor` copies the built library too, so run it after
+each build. Any number of goroutines may call `Simulate` at once.
 
 ```go
 package main

@@ -7,7 +7,7 @@ package retrystorm
 import "C"
 
 import (
-	_ "embed"
+	"embed"
 	"encoding/json"
 	"errors"
 	"fmt"
@@ -16,10 +16,11 @@ import (
 	"unsafe"
 )
 
-// Go's build cache doesn't look at an archive in LDFLAGS, so this makes it notice a new one.
+// Go overlooks a package's subfolders unless they're embedded. This makes `go mod vendor` copy the
+// built library, and the build cache notice a new one. The linker leaves the unused copy out.
 //
-//go:embed native/libretrystorm.a
-var _ string
+//go:embed native
+var _ embed.FS
 
 // Each error from this package wraps one of these. The first two have messages that suit a customer.
 var (
