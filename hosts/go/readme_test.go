@@ -1,10 +1,13 @@
 package retrystorm
 
 import (
+	"encoding/json"
+	"fmt"
 	"os"
 	"os/exec"
 	"path/filepath"
 	"regexp"
+	"slices"
 	"strings"
 	"testing"
 )
@@ -81,4 +84,56 @@ func TestAVendoredCopyHasEveryFileOfTheLibrary(t *testing.T) {
 			t.Error(file.Name(), "wasn't vendored")
 		}
 	}
+}
+
+// The storm example, with a fault that only just can start an outage.
+func stormAtTheTippingPoint(t *testing.T) Scenario {
+	t.Helper()
+	data, err := os.ReadFile("../../examples/storm.json")
+	if err != nil {
+		t.Fatal(err)
+	}
+	scenario, err := ParseScenario(data)
+	if err != nil {
+		t.Fatal(err)
+	}
+	scenario.Faults[0].DelayMs = 10
+	return scenario
+}
+
+func TestTheSecondExampleFindsTheOutagesThatOneRunMisses(t *testing.T) {
+	const program = `package main
+		import ("fmt"; "log"; "retrystorm")
+		func main() {
+			scenario, _ := retrystorm.ParseScenario([]byte(%q))
+			%s
+		}`
+	data, err := json.Marshal(stormAtTheTippingPoint(t))
+	if err != nil {
+		t.Fatal(err)
+	}
+	printed := run(t, backend(t, fmt.Sprintf(program, data, readmeExample(t, 1)), "."), "go", "run", ".")
+
+	var safeSeeds, outages []int
+	for _, line := range strings.Split(strings.TrimSpace(printed), "\n") {
+		var seed, succeeded int
+		if _, err := fmt.Sscanf(line, "seed %d: %d of 20000 succeeded", &seed, &succeeded); err != nil {
+			t.Fatalf("%q: %v", line, err)
+		}
+		if succeeded == 20_000 {
+			safeSeeds = append(safeSeeds, seed)
+		} else {
+			outages = append(outages, succeeded)
+		}
+	}
+	expect(t, safeSeeds, []int{1, 3, 6, 10, 11, 12, 17, 18})
+	expect(t, []int{len(outages), slices.Min(outages), slices.Max(outages)}, []int{12, 5421, 6184})
+}
+
+// Saved previews have to keep their numbers, so this stays as it is.
+func TestAServiceThatNobodyCallsChangesTheDraw(t *testing.T) {
+	scenario := stormAtTheTippingPoint(t)
+	expect(t, simulate(t, scenario).Clients[0].Requests.Succeeded, 20_000)
+	scenario.Services = append(scenario.Services, Service{Name: "idle", Workers: 1})
+	expect(t, simulate(t, scenario).Clients[0].Requests.Succeeded, 5601)
 }
