@@ -6,7 +6,8 @@ timeout settings before they're applied.
 
 You supply services, worker counts, retry policies, traffic and faults. You get back how each
 client's requests ended, each service's useful and wasted work, the call paths that add the most
-extra attempts, and a timeline.
+extra attempts, and a timeline. A report is one random draw, so
+[run several seeds](#a-report-is-one-draw-so-run-several-seeds) before you call settings safe.
 
 ## Try it
 You need Stet, Go and a C compiler.
@@ -95,6 +96,30 @@ than `Options.MaxAttempts` or `Options.MaxSamples` gives `ErrTooLarge`, and no p
 default of a million attempts takes 1 to 3 s and 140 to 250 MB. A very large scenario takes more, such
 as 460 MB for 200,000 clients, and so does a large `Options.TopPaths`, such as 700 MB for every path
 of a chain of 4,000 services. Nothing caps a call's memory, and it can't be canceled.
+
+### A report is one draw, so run several seeds
+Near the tipping point, luck decides whether a slowdown becomes an outage. With the storm example's
+`delay_ms` at 10, all 20,000 requests succeed for the file's own seed. But 12 of the seeds from 0 to 19
+end in an outage, in which only 5,421 to 6,184 do.
+
+Adding, removing or reordering services or clients can change the draw as a new seed does. Add a last
+service that nobody calls to that scenario, and with the same seed, 5,601 succeed instead of 20,000.
+
+So run several seeds before you call settings safe or blame an edit. Judge settings by their worst run,
+and an edit by the runs of all the seeds before and after it. More seeds can find a rarer outage, but
+no number of them rules one out.
+
+```go
+for seed := int64(0); seed < 20; seed++ {
+	scenario.Seed = seed
+	report, err := retrystorm.Simulate(scenario, retrystorm.Options{})
+	if err != nil {
+		log.Fatal(err)
+	}
+	requests := report.Clients[0].Requests
+	fmt.Printf("seed %d: %d of %d succeeded\n", seed, requests.Succeeded, requests.Total)
+}
+```
 
 ## What's checked
 A *call* is a client's request, or one that a service makes. It sends one *attempt* at a time, and an

@@ -18,7 +18,8 @@ type Scenario struct {
 	Clients  []Client  `json:"clients,omitempty"`
 	Faults   []Fault   `json:"faults,omitempty"`
 	// Seed decides whatever is random, including the order of attempts that are sent in the same
-	// millisecond. It may be any number.
+	// millisecond. It may be any number. A report is one draw, so run several seeds before you call
+	// settings safe or blame an edit.
 	Seed int64 `json:"seed,omitempty"`
 }
 
