@@ -30,8 +30,11 @@ None.
   new attempts, in that order. So a reply is late at the moment when its attempt expires, and a worker
   that's just been freed can take an attempt that arrives at the same time.
 - New attempts of the same millisecond go in a random order that favors no caller, so the seed matters
-  even with no random setting. Those that serve one original request go with the earliest call first.
-  Timeouts, replies and the ends of work go with the earliest attempt first.
+  even with no random setting. Those that serve one original request go with the earliest call first,
+  so a direct call wins a tie with one that goes through another service. Timeouts, replies and the
+  ends of work go with the earliest attempt first.
+- A call that takes no time is still a new attempt. So it can lose a tie with the next request, which
+  then finds the worker of the job that made the call still busy.
 - Each job sends its parallel calls in a random order of its own, which the seed decides. Calls that
   are made in turn keep their listed order.
 - Queues are first in, first out. A full one rejects a new attempt at once, as a failure.

@@ -95,7 +95,8 @@ A bad scenario gives `ErrInvalidScenario`, with a message that says what's wrong
 than `Options.MaxAttempts` or `Options.MaxSamples` gives `ErrTooLarge`, and no partial report. The
 default of a million attempts takes 1 to 3 s and 140 to 250 MB. A very large scenario takes more, such
 as 460 MB for 200,000 clients, and so does a large `Options.TopPaths`, such as 700 MB for every path
-of a chain of 4,000 services. Nothing caps a call's memory, and it can't be canceled.
+of a chain of 4,000 services. Nothing here caps a call's memory, so the backend has to limit it, and a
+call can't be canceled.
 
 ### A report is one draw, so run several seeds
 Near the tipping point, luck decides whether a slowdown becomes an outage. With the storm example's
@@ -174,7 +175,9 @@ overflow are checked at run time, where a failure gives `ErrInternal` and no rep
   that events happen in order.
 - That the order within a millisecond favors no client, whatever its route, and that the order in which
   parallel calls are listed favors none of them. But among one request's attempts, the call that was
-  made first goes first, so a direct call wins a tie with one that goes through another service.
+  made first goes first, so a direct call wins a tie with one that goes through another service. And a
+  call that takes no time is still a new attempt, so it can lose a tie with the next request, which
+  then finds that job's worker busy.
 - Which replies are good: that a rejection, a drop, an injected error, a failed child call or a call
   that there's no time to make gives a failure.
 - That only a rejection or a drop asks for a wait, and for no more than `retry_after_ms`.

@@ -1,5 +1,7 @@
 # Reviews
 
+The owner has since settled all seven of the questions below. NOTES.md and README.md have the answers.
+
 ## 2027-01-07, at b904853: no bug found
 
 Tried through the Go package and the preview, on a release build:

@@ -1,4 +1,4 @@
-import ./budget { Allowance }
+import ./budget { Allowance, Count }
 import ./call { State }
 import ./samples { to, users }
 import ./scenario { CallPolicy, Client, Fault, Scenario, Service }
@@ -27,6 +27,27 @@ test "a full queue fails at once, but a worker that's just been freed is used" {
   history = history_of([db], users(3, to("db", 50)))
   expect history.times() == [(0, 0, 20), (10, 10, 10), (20, 20, 40)]
   expect history.outcomes() == [:ended(:success), :ended(:failure), :ended(:success)]
+}
+
+test "a call that takes no time can lose a tie with the next request" {
+  (api_ms, cache_ms, rejected) = each((9, 1, 0), (10, 0, 339))
+  calls: List<CallPolicy> = [to("cache", 1000)]
+  api = Service { name: "api", workers: 1, queue_limit: 0, work_ms: Count(api_ms), calls }
+  cache = Service { name: "cache", workers: 100, work_ms: Count(cache_ms) }
+  plan = Plan(Scenario { services: [api, cache], clients: [users(1000, to("api", 1000))] })
+  expect run(plan, 2000).attempts.count(attempt => attempt.fate is :rejected) == rejected
+}
+
+test "within one request, a direct call wins a tie with one that goes through another service" {
+  calls: List<CallPolicy> = [to("proxy", 99), to("db", 99)]
+  api = Service { name: "api", workers: 1, calls, parallel_calls: true }
+  proxy = Service { name: "proxy", workers: 1, calls: [to("db", 99)] }
+  db = Service { name: "db", workers: 1, queue_limit: 0, work_ms: 10 }
+  clients = List.filled(1, users(1, to("api", 99)))
+  plan = Plan(Scenario { services: [api, proxy, db], clients, seed: each(0..8) })
+  history = run(plan, 1000)
+  rejected = history.attempts.filter(attempt => attempt.fate is :rejected)
+  expect rejected.map(attempt => plan.links[history.calls[attempt.call].link].sender) == [1]
 }
 
 test "a late reply doesn't answer the retry that's waiting" {
