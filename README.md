@@ -91,12 +91,15 @@ func main() {
 result. [NOTES.md](NOTES.md) has the finer rules, such as those for ties. Read a scenario that
 someone wrote as JSON with `ParseScenario`, since `json.Unmarshal` takes a missing setting for zero.
 
-A bad scenario gives `ErrInvalidScenario`, with a message that says what's wrong. One that needs more
-than `Options.MaxAttempts` or `Options.MaxSamples` gives `ErrTooLarge`, and no partial report. The
-default of a million attempts takes 1 to 3 s and 140 to 250 MB. A very large scenario takes more, such
-as 460 MB for 200,000 clients, and so does a large `Options.TopPaths`, such as 700 MB for every path
-of a chain of 4,000 services. Nothing here caps a call's memory, so the backend has to limit it, and a
-call can't be canceled.
+A bad scenario gives `ErrInvalidScenario`, with a message that says what's wrong. That includes some
+settings whose report would mislead: a budget's percentage needs a burst of at least 1, and `jitter` or
+a `max_backoff_ms` above 0 needs a `backoff_ms`. To turn retries off, give a budget of 0% and a burst of 0.
+
+A scenario that needs more than `Options.MaxAttempts` or `Options.MaxSamples` gives `ErrTooLarge`, and
+no partial report. The default of a million attempts takes 1 to 3 s and 140 to 250 MB. A very large
+scenario takes more, such as 460 MB for 200,000 clients, and so does a large `Options.TopPaths`, such
+as 700 MB for every path of a chain of 4,000 services. Nothing here caps a call's memory, so the
+backend has to limit it, and a call can't be canceled.
 
 ### A report is one draw, so run several seeds
 Near the tipping point, luck decides whether a slowdown becomes an outage. With the storm example's
@@ -146,11 +149,15 @@ whichever is sooner.
   the call. That budget has the scenario's settings, earns only from its owner's first attempts, and
   never holds more than its burst. So nobody retries more than their burst plus their percentage of
   first attempts. The report gives each sender's own count of retries sent.
+- A budget with a percentage above 0 never turns retries off: it refuses none until it has paid for one.
 - A service's count of busy workers never passes the scenario's number, nor its queue the limit.
 - The report counts each attempt once at its service, as rejected, dropped, useful or wasted. The
   useful and the wasted work add up to the work that the run recorded.
 
 **Also proved:**
+- No scenario gets a report if it has a percentage above 0 with no burst, or `jitter` or a
+  `max_backoff_ms` above 0 with no `backoff_ms`. Those two checks refuse nothing else. Their messages
+  are only tested.
 - The event loop can't run forever.
 - For one call: after a failure or a timeout it does retry if its limit, its deadline and its budget
   allow it, and otherwise ends with that outcome. A retry that the deadline stops is counted as out of
@@ -186,12 +193,13 @@ overflow are checked at run time, where a failure gives `ErrInternal` and no rep
 - Which work is useful and which is wasted; blocked time, late replies, and retries that were refused
   or out of time in the report; each path's numbers, and the order of paths that tie; and the timeline.
 - That a scenario with no deadline settings, or no `retry_after_ms`, gives the numbers that it gave
-  before those existed.
+  before those existed, if it's still accepted.
 - Faults and the random settings: error percentages and how they add up, jitter, and that no two
   clients or services share their random numbers.
-- The checks on a scenario, the limits on a run, the JSON and the Go package.
+- The other checks on a scenario, the limits on a run, the JSON and the Go package.
 
 Whole reports are compared with a separate, plain model on thousands of small scenarios, with and
 without random settings, deadlines and `retry_after_ms`, and the rules are tested on thousands more.
 The Go tests check that every setting reaches the library and every result comes back, and include
-concurrent calls and runs of the largest default size.
+concurrent calls and runs of the largest default size. They also run this page's Go examples, the first
+from a vendored copy too.
