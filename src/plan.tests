@@ -1,4 +1,5 @@
 import ./budget { Allowance }
+import ./engine
 import ./scenario { Client, Fault, Name, Service }
 
 fn service(name: Name, calls: List<Name>) -> Service {
@@ -126,4 +127,43 @@ test "delays add up for each service by itself, to the millisecond" {
   one_more = Fault { ..db, delay_ms: 1 }
   expect Plan(Scenario { services, faults: [db, api] }).fault_targets == [1, 0]
   expect Plan(Scenario { services, faults: [db, api, one_more] }) fails :long_delays("db")
+}
+
+// A scenario that has the problems from this one on, of ten. They're numbered from 1.
+fn with_problems_from(first: Int) -> Scenario {
+  call = CallPolicy { service: "e", timeout_ms: 9 }
+  var users = Client { name: "users", per_second: 1, until_ms: 1000, call }
+  var a = service("a", []), b = service("b", []), c = service("c", [])
+  var d = service("d", ["a"]), e = service("e", ["a"])
+  var others = List<Client>(), faults = List<Fault>()
+  longest = Fault { service: "d", until_ms: 1, delay_ms: max_number }
+
+  if first <= 1 { others.push(Client { ..users, name: "a" }) }
+  if first <= 2 { faults.push(Fault { service: "x", until_ms: 1 }) }
+  if first <= 3 { users.retry_budget = Allowance { percent: 10, burst: 0 } }
+  if first <= 4 { e.calls[0].jitter = true }
+  if first <= 5 { d.calls.push(CallPolicy { ..call, service: "y" }) }
+  if first <= 6 { d.calls.push(CallPolicy { ..call, service: "d" }) }
+  if first <= 7 { faults.extend([longest, longest]) }
+  if first <= 8 { c.retry_budget = Allowance { percent: 10, burst: 1 } }
+  if first <= 9 { b.min_time_left_ms = 5 }
+  if first <= 10 { a.retry_after_ms = 5 }
+
+  Scenario { services: [a, b, c, d, e], clients: [users] + others, faults }
+}
+
+test "of several problems, the kind decides which is reported, and not where each is listed" {
+  expect Plan(with_problems_from(1)) fails :repeated_name("a")
+  expect Plan(with_problems_from(2)) fails :unknown_service("x")
+  expect Plan(with_problems_from(3)) fails :percent_without_burst("users")
+  expect Plan(with_problems_from(4)) fails :missing_backoff("e", "a", "jitter")
+  expect Plan(with_problems_from(5)) fails :unknown_service("y")
+  expect Plan(with_problems_from(6)) fails :cycle(["d"])
+  expect Plan(with_problems_from(7)) fails :long_delays("d")
+  expect Plan(with_problems_from(8)) fails :budget_without_calls("c")
+  expect Plan(with_problems_from(9)) fails :minimum_without_deadlines("b")
+  expect Plan(with_problems_from(10)) fails :unused_retry_after("a")
+
+  history = engine.run(Plan(with_problems_from(11)), 1000)
+  expect history.calls[0].call.state == :ended(:success)
 }

@@ -89,14 +89,7 @@ func TestAVendoredCopyHasEveryFileOfTheLibrary(t *testing.T) {
 // The storm example, with a fault that only just can start an outage.
 func stormAtTheTippingPoint(t *testing.T) Scenario {
 	t.Helper()
-	data, err := os.ReadFile("../../examples/storm.json")
-	if err != nil {
-		t.Fatal(err)
-	}
-	scenario, err := ParseScenario(data)
-	if err != nil {
-		t.Fatal(err)
-	}
+	scenario := storm(t)
 	scenario.Faults[0].DelayMs = 10
 	return scenario
 }

@@ -36,6 +36,14 @@ func expect[T any](t *testing.T, got, want T) {
 	}
 }
 
+func expectRefusal(t *testing.T, scenario Scenario, options Options, kind error, message string) {
+	t.Helper()
+	report, err := Simulate(scenario, options)
+	if report != nil || !errors.Is(err, kind) || err.Error() != message {
+		t.Errorf("got %v and %v, want %s", report, err, message)
+	}
+}
+
 func TestReport(t *testing.T) {
 	report := simulate(t, crowded())
 	expect(t, report.Clients, []ClientReport{{
@@ -104,10 +112,7 @@ func TestRefusals(t *testing.T) {
 		{crowded(), Options{IntervalMs: 1, MaxSamples: 29}, ErrTooLarge,
 			"too large: the timeline needs more than max_samples, which is 29, so it needs a longer interval_ms"},
 	} {
-		report, err := Simulate(c.scenario, c.options)
-		if report != nil || !errors.Is(err, c.kind) || err.Error() != c.message {
-			t.Errorf("got %v and %v, want %s", report, err, c.message)
-		}
+		expectRefusal(t, c.scenario, c.options, c.kind, c.message)
 	}
 }
 
@@ -141,10 +146,7 @@ func TestAFaultOrAClientThatLastsNoTimeIsRefused(t *testing.T) {
 	} {
 		scenario := failing()
 		c.change(&scenario)
-		report, err := Simulate(scenario, Options{})
-		if report != nil || !errors.Is(err, ErrInvalidScenario) || err.Error() != c.message {
-			t.Errorf("got %v and %v, want %s", report, err, c.message)
-		}
+		expectRefusal(t, scenario, Options{}, ErrInvalidScenario, c.message)
 	}
 }
 
