@@ -5,52 +5,13 @@ import (
 	"errors"
 	"fmt"
 	"io"
-	"os"
-	"os/exec"
-	"path/filepath"
 	"regexp"
 	"slices"
-	"strconv"
 	"strings"
 	"testing"
 
 	"retrystorm"
 )
-
-const storm = "../../../../examples/storm.json"
-
-func fileOf(t *testing.T, contents string) string {
-	t.Helper()
-	path := filepath.Join(t.TempDir(), "scenario.json")
-	if err := os.WriteFile(path, []byte(contents), 0o600); err != nil {
-		t.Fatal(err)
-	}
-	return path
-}
-
-// stormWith returns a file that has the example, with a change.
-func stormWith(t *testing.T, change func(*retrystorm.Scenario)) string {
-	t.Helper()
-	scenario, err := load(storm)
-	if err != nil {
-		t.Fatal(err)
-	}
-	change(&scenario)
-	data, err := json.Marshal(scenario)
-	if err != nil {
-		t.Fatal(err)
-	}
-	return fileOf(t, string(data))
-}
-
-func expectRefusal(t *testing.T, path, message string) {
-	t.Helper()
-	var out strings.Builder
-	err := preview(&out, path, nil, nil, retrystorm.Options{})
-	if !errors.Is(err, retrystorm.ErrInvalidScenario) || err.Error() != "invalid scenario: "+message || out.Len() != 0 {
-		t.Errorf("got %v and %d bytes of report, want %s", err, out.Len(), message)
-	}
-}
 
 // The example's fault lasts from 10 s to 12 s.
 func TestStormSustainsItselfUnlessRetriesHaveABudget(t *testing.T) {
@@ -108,22 +69,8 @@ func TestBadFilesAreRefused(t *testing.T) {
 		`{"services": [{"workers": 1}]}`: `"services[0].name": is needed`,
 		`{"services": [{"name": "", "workers": 1}]}`: `"services[0].name": can't be empty`,
 	} {
-		var out strings.Builder
-		err := preview(&out, fileOf(t, contents), nil, nil, retrystorm.Options{})
-		if err == nil || !strings.Contains(err.Error(), want) || out.Len() != 0 {
-			t.Errorf("%s gave %v, want %s", contents, err, want)
-		}
+		expectFailure(t, 1, want, fileOf(t, contents))
 	}
-}
-
-// command runs the built command, so that its flags are tested too, and returns what it printed.
-func command(t *testing.T, args ...string) string {
-	t.Helper()
-	out, err := exec.Command("go", append([]string{"run", "."}, args...)...).Output()
-	if err != nil {
-		t.Fatal(err)
-	}
-	return strings.Join(strings.Fields(string(out)), " ")
 }
 
 func TestABudgetOfZeroPercentIsStillABudget(t *testing.T) {
@@ -220,9 +167,7 @@ func TestABudgetWithABurstOrNoPercentageKeepsItsNumbers(t *testing.T) {
 
 func TestTheBudgetFlagReplacesAPercentageWithNoBurst(t *testing.T) {
 	path := stormWithBudgets(t, retrystorm.RetryBudget{Percent: 100})
-	if out, err := exec.Command("go", "run", ".", path).Output(); err == nil || len(out) != 0 {
-		t.Errorf("without the flag, got %v and %d bytes of report", err, len(out))
-	}
+	expectFailure(t, 1, "a percentage needs a burst", path)
 	if command(t, "-budget", "10", path) != command(t, "-budget", "10", storm) {
 		t.Error("-budget 10 gave another preview")
 	}
@@ -231,20 +176,6 @@ func TestTheBudgetFlagReplacesAPercentageWithNoBurst(t *testing.T) {
 func TestJitterNeedsABackoff(t *testing.T) {
 	path := stormWith(t, func(s *retrystorm.Scenario) { s.Services[0].Calls[1].BackoffMs = 0 })
 	expectRefusal(t, path, `the call from "api" to "db" has no backoff: jitter needs backoff_ms`)
-}
-
-// numberAfter returns the number that follows a pattern in what the command printed.
-func numberAfter(t *testing.T, pattern, words string) int {
-	t.Helper()
-	match := regexp.MustCompile(pattern + ` (\d+)`).FindStringSubmatch(words)
-	if match == nil {
-		t.Fatalf("no %q in:\n%s", pattern, words)
-	}
-	number, err := strconv.Atoi(match[1])
-	if err != nil {
-		t.Fatal(err)
-	}
-	return number
 }
 
 func TestDeadlinesEndTheStormOnlyWithAMinimum(t *testing.T) {
@@ -298,10 +229,7 @@ func TestTheDeadlinesFlagDoesWhatSettingsInTheFileWould(t *testing.T) {
 func TestTheDeadlinesFlagIsRefusedOutsideItsRange(t *testing.T) {
 	for _, path := range []string{storm, fileOf(t, "{}")} {
 		for _, ms := range []string{"-1", "1000000001", "soon"} {
-			out, err := exec.Command("go", "run", ".", "-deadlines", ms, path).CombinedOutput()
-			if err == nil || !strings.Contains(string(out), "must be 0 to 1000000000") {
-				t.Errorf("-deadlines %s wasn't refused", ms)
-			}
+			expectFailure(t, 2, "must be 0 to 1000000000", "-deadlines", ms, path)
 		}
 	}
 }
@@ -344,12 +272,8 @@ func TestTheIntervalFlagIsFollowedOrRefused(t *testing.T) {
 			t.Errorf("-interval %d gave a second line at %s", ms, got)
 		}
 	}
-	for _, ms := range []string{"-1", "0"} {
-		out, err := exec.Command("go", "run", ".", "-interval", ms, storm).CombinedOutput()
-		if err == nil || !strings.Contains(string(out), "must be 1 to 1000000000") {
-			t.Errorf("-interval %s wasn't refused", ms)
-		}
-	}
+	expectFailure(t, 2, "-interval must be 1 to 1000000000", "-interval", "0", storm)
+	expectFailure(t, 1, `"interval_ms": must be 1 to 1000000000`, "-interval", "-1", storm)
 }
 
 func TestAFaultWithNoEndIsntIgnored(t *testing.T) {
@@ -358,10 +282,7 @@ func TestAFaultWithNoEndIsntIgnored(t *testing.T) {
 		"clients": [{"name": "users", "per_second": 10, "until_ms": 1000, "call": {"service": "db", "timeout_ms": 50}}],
 		"faults": [{"service": "db", "error_percent": 100}]
 	}`)
-	var out strings.Builder
-	if err := preview(&out, path, nil, nil, retrystorm.Options{}); err == nil || !strings.Contains(err.Error(), "until_ms") {
-		t.Errorf("got %v and:\n%s", err, out.String())
-	}
+	expectFailure(t, 1, "until_ms", path)
 }
 
 // Whatever Go's own reader would fill in, drop or change, the preview wouldn't be of the file.
@@ -409,4 +330,46 @@ func TestASettingThatsMissingRepeatedOrUnreadableIsRefused(t *testing.T) {
 			}
 		}
 	}
+}
+
+func TestAWholePreview(t *testing.T) {
+	path := fileOf(t, `{
+		"services": [{"name": "db", "workers": 1, "work_ms": 30, "queue_limit": 1}],
+		"clients": [{"name": "users", "per_second": 100, "from_ms": 500, "until_ms": 530,
+			"call": {"service": "db", "timeout_ms": 40}}]
+	}`)
+	const want = `time  requests that succeeded    db in  queue
+0s    (no requests)              0      0
+0.5s  ######..............  33%  3      0
+
+client  requests  succeeded  failed  timed out
+users   3         1          1       1
+
+service  attempts  rejected  dropped  late replies  useful ms  wasted ms
+db       3         1         0        1             30         30
+
+path        load   attempts  retries
+users > db  1.00x  3         0
+`
+	if stdout, stderr, status := execute(t, "-interval", "500", path); stdout != want || stderr != "" || status != 0 {
+		t.Errorf("exited with %d and %q, and printed:\n%s", status, stderr, stdout)
+	}
+}
+
+func TestItNeedsOneFileThatExists(t *testing.T) {
+	expectFailure(t, 2, "usage: preview ")
+	expectFailure(t, 2, "usage: preview ", storm, storm)
+	expectFailure(t, 1, "no such file", "missing.json")
+}
+
+func TestTheBudgetFlagNeedsANumberInRange(t *testing.T) {
+	expectFailure(t, 2, `invalid value "x" for flag -budget`, "-budget", "x", storm)
+	expectFailure(t, 1, `retry_budget.percent": must be 0 to 1000000000`, "-budget", "-1", storm)
+}
+
+func TestTheBudgetFlagDoesntRemoveABudgetFromAServiceThatMakesNoCalls(t *testing.T) {
+	path := stormWith(t, func(s *retrystorm.Scenario) {
+		s.Services[2].RetryBudget = &retrystorm.RetryBudget{Percent: 10, Burst: 10}
+	})
+	expectFailure(t, 1, `the service "db" has a retry budget but makes no calls`, "-budget", "10", path)
 }
