@@ -1,7 +1,6 @@
 package main
 
 import (
-	"encoding/json"
 	"fmt"
 	"strings"
 	"testing"
@@ -19,22 +18,14 @@ func stormWithBudgets(t *testing.T, budget retrystorm.RetryBudget) string {
 
 // The example's fault lasts from 10 s to 12 s.
 func TestStormSustainsItselfUnlessRetriesHaveABudget(t *testing.T) {
-	for _, c := range []struct {
-		budget       *retrystorm.RetryBudget
-		lastInterval string
-		worstPath    string
-	}{
-		{nil, "38s .................... 0%", "path load attempts retries users > api > db 4.74x"},
-		{&retrystorm.RetryBudget{Percent: 10, Burst: 10}, "38s #################### 100%", "path load attempts retries users > api > db 1.05x"},
+	for _, c := range []struct{ flags, lastInterval, worstPath string }{
+		{"", "38s .................... 0%", "path load attempts retries users > api > db 4.74x"},
+		{"-budget 10", "38s #################### 100%", "path load attempts retries users > api > db 1.05x"},
 	} {
-		var out strings.Builder
-		if err := preview(&out, storm, c.budget, nil, retrystorm.Options{IntervalMs: 2000}); err != nil {
-			t.Fatal(err)
-		}
-		words := strings.Join(strings.Fields(out.String()), " ")
+		words := command(t, append(strings.Fields(c.flags), storm)...)
 		for _, want := range []string{" 8s #################### 100%", "12s .................... 0%", c.lastInterval, c.worstPath} {
 			if !strings.Contains(words, want) {
-				t.Errorf("no %q in:\n%s", want, out.String())
+				t.Errorf("no %q in:\n%s", want, words)
 			}
 		}
 	}
@@ -79,18 +70,9 @@ func TestAPercentageNeedsABurst(t *testing.T) {
 }
 
 func TestTheBudgetFlagDoesWhatBudgetsInTheFileWould(t *testing.T) {
-	scenario, err := load(storm)
-	if err != nil {
-		t.Fatal(err)
-	}
 	for _, percent := range []int64{0, 1, 10, 100, 1_000_000_000} {
-		budget := &retrystorm.RetryBudget{Percent: percent, Burst: 10}
-		scenario.Clients[0].RetryBudget, scenario.Services[0].RetryBudget = budget, budget
-		data, err := json.Marshal(scenario)
-		if err != nil {
-			t.Fatal(err)
-		}
-		if command(t, "-budget", fmt.Sprint(percent), storm) != command(t, fileOf(t, string(data))) {
+		path := stormWithBudgets(t, retrystorm.RetryBudget{Percent: percent, Burst: 10})
+		if command(t, "-budget", fmt.Sprint(percent), storm) != command(t, path) {
 			t.Errorf("-budget %d gave another preview", percent)
 		}
 	}

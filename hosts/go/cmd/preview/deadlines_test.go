@@ -1,41 +1,38 @@
 package main
 
 import (
-	"encoding/json"
 	"fmt"
 	"strings"
 	"testing"
+
+	"retrystorm"
 )
 
+// These are the rows of README.md's table. Saved previews have to keep their numbers, so they're exact.
 func TestDeadlinesEndTheStormOnlyWithAMinimum(t *testing.T) {
-	printed := map[string]string{}
-	for flags, want := range map[string]struct{ fewest, most int }{
-		"":                         {5048, 5048},
-		"-deadlines 0":             {0, 5499},
-		"-deadlines 15":            {19_300, 19_600},
-		"-deadlines 15 -budget 10": {19_000, 19_300},
+	const db = `service attempts rejected dropped late replies useful ms wasted ms [^>]* db \d+ \d+`
+	for _, c := range []struct {
+		flags                           string
+		succeeded, dropped, lateReplies int
+		endsWithTheFault                bool
+	}{
+		{"", 5048, 0, 24_919, false},
+		{"-deadlines 0", 5148, 65_261, 24_351, false},
+		{"-deadlines 15", 19_497, 4426, 165, true},
+		{"-deadlines 15 -budget 10", 19_185, 949, 165, true},
 	} {
-		printed[flags] = command(t, append(strings.Fields(flags), storm)...)
-		if got := numberAfter(t, " users 20000", printed[flags]); got < want.fewest || got > want.most {
-			t.Errorf("with %q, %d succeeded", flags, got)
+		words := command(t, append(strings.Fields(c.flags), storm)...)
+		succeeded := numberAfter(t, " users 20000", words)
+		dropped, lateReplies := numberAfter(t, db, words), numberAfter(t, db+` \d+`, words)
+		if succeeded != c.succeeded || dropped != c.dropped || lateReplies != c.lateReplies {
+			t.Errorf("with %q, %d succeeded, and db dropped %d and was late with %d",
+				c.flags, succeeded, dropped, lateReplies)
 		}
-	}
-	const dropped = `service attempts rejected dropped late replies useful ms wasted ms [^>]* db \d+ \d+`
-	if got := numberAfter(t, dropped, printed["-deadlines 0"]); got <= 60_000 {
-		t.Errorf("with no minimum, db dropped %d", got)
-	}
-	for seconds := 12; seconds < 40; seconds += 2 {
-		if got := numberAfter(t, fmt.Sprintf(" %ds [#.]+", seconds), printed["-deadlines 15"]); got != 100 {
-			t.Errorf("with a minimum, %d%% succeeded at %d s", got, seconds)
-		}
-	}
-}
-
-func TestTheStormKeepsItsNumbersWithoutRetryAfter(t *testing.T) {
-	for flags, want := range map[string]int{"": 5048, "-deadlines 15": 19_497} {
-		words := command(t, append(strings.Fields(flags), storm)...)
-		if got := numberAfter(t, " users 20000", words); got != want {
-			t.Errorf("with %q, %d succeeded", flags, got)
+		for seconds := 12; seconds < 40; seconds += 2 {
+			percent := numberAfter(t, fmt.Sprintf(" %ds [#.]+", seconds), words)
+			if (percent == 100) != c.endsWithTheFault {
+				t.Errorf("with %q, %d%% succeeded at %d s", c.flags, percent, seconds)
+			}
 		}
 	}
 }
@@ -43,19 +40,12 @@ func TestTheStormKeepsItsNumbersWithoutRetryAfter(t *testing.T) {
 // The flag replaces what the file says, even a minimum that would be refused by itself.
 func TestTheDeadlinesFlagDoesWhatSettingsInTheFileWould(t *testing.T) {
 	fileWith := func(honors bool, ms int64) string {
-		scenario, err := load(storm)
-		if err != nil {
-			t.Fatal(err)
-		}
-		scenario.Clients[0].Call.DeadlineMs = 500
-		for i := range scenario.Services {
-			scenario.Services[i].HonorDeadlines, scenario.Services[i].MinTimeLeftMs = honors, ms
-		}
-		data, err := json.Marshal(scenario)
-		if err != nil {
-			t.Fatal(err)
-		}
-		return fileOf(t, string(data))
+		return stormWith(t, func(s *retrystorm.Scenario) {
+			s.Clients[0].Call.DeadlineMs = 500
+			for i := range s.Services {
+				s.Services[i].HonorDeadlines, s.Services[i].MinTimeLeftMs = honors, ms
+			}
+		})
 	}
 	for _, ms := range []int64{0, 1, 15, 1_000_000_000} {
 		if command(t, "-deadlines", fmt.Sprint(ms), fileWith(false, 60)) != command(t, fileWith(true, ms)) {
