@@ -80,7 +80,7 @@ func TestASettingThatsMissingRepeatedOrUnreadableIsRefused(t *testing.T) {
 	lastComma := regexp.MustCompile(`,\s*}`)
 	run := func(lines []string) error {
 		contents := lastComma.ReplaceAllString(strings.Join(lines, "\n"), "}")
-		return preview(io.Discard, fileOf(t, contents), nil, nil, retrystorm.Options{})
+		return preview(io.Discard, arguments{path: fileOf(t, contents)})
 	}
 	lines := strings.Split(least, "\n")
 	if err := run(lines); err != nil {

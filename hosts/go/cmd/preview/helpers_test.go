@@ -43,7 +43,7 @@ func fileOf(t *testing.T, contents string) string {
 }
 
 // stormWith returns a file that has the example, with a change.
-func stormWith(t *testing.T, change func(*retrystorm.Scenario)) string {
+func stormWith(t *testing.T, change edit) string {
 	t.Helper()
 	scenario, err := load(storm)
 	if err != nil {
@@ -92,7 +92,7 @@ func expectFailure(t *testing.T, wantStatus int, message string, args ...string)
 func expectRefusal(t *testing.T, path, message string) {
 	t.Helper()
 	var out strings.Builder
-	err := preview(&out, path, nil, nil, retrystorm.Options{})
+	err := preview(&out, arguments{path: path})
 	if !errors.Is(err, retrystorm.ErrInvalidScenario) || err.Error() != "invalid scenario: "+message || out.Len() != 0 {
 		t.Errorf("got %v and %d bytes of report, want %s", err, out.Len(), message)
 	}

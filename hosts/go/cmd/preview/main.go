@@ -2,72 +2,37 @@
 package main
 
 import (
-	"flag"
 	"fmt"
 	"io"
 	"os"
-	"strconv"
 	"strings"
 	"text/tabwriter"
 
 	"retrystorm"
 )
 
-const (
-	barWidth    = 20
-	budgetBurst = 10
-	maxNumber   = 1_000_000_000
-)
+const barWidth = 20
 
 func main() {
-	var options retrystorm.Options
-	flag.Int64Var(&options.IntervalMs, "interval", 2000, "the timeline's step, in `ms`")
-	var budget *retrystorm.RetryBudget
-	usage := fmt.Sprint("give every client, and every service that makes calls, a retry budget of this `percent`, and a burst of ", budgetBurst)
-	flag.Func("budget", usage, func(text string) error {
-		percent, err := strconv.ParseInt(text, 10, 64)
-		budget = &retrystorm.RetryBudget{Percent: percent, Burst: budgetBurst}
-		return err
-	})
-	var minTimeLeftMs *int64
-	flag.Func("deadlines", "make every service honor deadlines, and drop jobs with less than this many `ms` left", func(text string) error {
-		ms, err := strconv.ParseInt(text, 10, 64)
-		if err != nil || ms < 0 || ms > maxNumber {
-			return fmt.Errorf("must be 0 to %d", maxNumber)
-		}
-		minTimeLeftMs = &ms
-		return nil
-	})
-	flag.Parse()
-	if flag.NArg() != 1 {
-		fmt.Fprintln(os.Stderr, "usage: preview [-interval MS] [-budget PERCENT] [-deadlines MS] SCENARIO.json")
-		os.Exit(2)
-	}
-	// Simulate would take a zero for its own default.
-	if options.IntervalMs == 0 {
-		fmt.Fprintln(os.Stderr, "preview: -interval must be 1 to 1000000000")
-		os.Exit(2)
-	}
-	if err := preview(os.Stdout, flag.Arg(0), budget, minTimeLeftMs, options); err != nil {
-		fmt.Fprintln(os.Stderr, "preview:", err)
-		os.Exit(1)
+	if err := preview(os.Stdout, parseArguments()); err != nil {
+		exit(1, fmt.Sprint("preview: ", err))
 	}
 }
 
-// If budget is nil, the scenario keeps its own budgets. If minTimeLeftMs is, its services treat
-// deadlines as it says.
-func preview(out io.Writer, path string, budget *retrystorm.RetryBudget, minTimeLeftMs *int64, options retrystorm.Options) error {
-	scenario, err := load(path)
+func exit(status int, message string) {
+	fmt.Fprintln(os.Stderr, message)
+	os.Exit(status)
+}
+
+func preview(out io.Writer, args arguments) error {
+	scenario, err := load(args.path)
 	if err != nil {
 		return err
 	}
-	if budget != nil {
-		setBudgets(&scenario, budget)
+	for _, change := range args.edits {
+		change(&scenario)
 	}
-	if minTimeLeftMs != nil {
-		honorDeadlines(&scenario, *minTimeLeftMs)
-	}
-	report, err := retrystorm.Simulate(scenario, options)
+	report, err := retrystorm.Simulate(scenario, args.options)
 	if err != nil {
 		return err
 	}
@@ -86,24 +51,6 @@ func load(path string) (scenario retrystorm.Scenario, err error) {
 		return scenario, fmt.Errorf("%s: %w", path, err)
 	}
 	return scenario, nil
-}
-
-func setBudgets(scenario *retrystorm.Scenario, budget *retrystorm.RetryBudget) {
-	for i := range scenario.Clients {
-		scenario.Clients[i].RetryBudget = budget
-	}
-	for i := range scenario.Services {
-		if len(scenario.Services[i].Calls) > 0 {
-			scenario.Services[i].RetryBudget = budget
-		}
-	}
-}
-
-func honorDeadlines(scenario *retrystorm.Scenario, minTimeLeftMs int64) {
-	for i := range scenario.Services {
-		scenario.Services[i].HonorDeadlines = true
-		scenario.Services[i].MinTimeLeftMs = minTimeLeftMs
-	}
 }
 
 func printTimeline(out io.Writer, report *retrystorm.Report) {
