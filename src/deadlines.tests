@@ -1,9 +1,9 @@
 // Checks deadlines on whole runs whose every number can be worked out by hand.
 
 import random
-import ./agreement { any_random_scenario }
 import ./budget { Allowance, Count, max_number }
 import ./engine
+import ./generators { any_random_scenario }
 import ./history { History }
 import ./options { Options }
 import ./plan { Plan }

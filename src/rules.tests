@@ -2,8 +2,8 @@
 // deadlines and services that say when to retry.
 
 import random
-import ./agreement { any_random_scenario, with_deadlines, with_retry_afters }
 import ./engine
+import ./generators { any_random_scenario, with_deadlines, with_retry_afters }
 import ./history { Attempt, History }
 import ./options { Options }
 import ./plan { Link, Plan }
