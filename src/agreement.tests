@@ -1,13 +1,13 @@
 // Compares whole reports with the model's, on small scenarios that are full of ties.
 
 import random
-import ./engine
 import ./generators { any_random_scenario, any_scenario, with_deadlines, with_retry_afters }
 import ./model { Job, Request, World }
 import ./options { Options }
 import ./outcomes { Outcomes }
 import ./plan { Plan }
 import ./report { Report, Retries, ServiceReport, Work }
+import ./runs { run }
 import ./scenario { Positive, Scenario }
 import ./timeline { Sample }
 
@@ -98,13 +98,13 @@ fn expect_timeline(report: Report, world: World, width: Int) {
 
 fn expect_agreement(scenario: Scenario, interval_ms: Positive) {
   options = Options { top_paths: 1000, interval_ms }
-  plan = Plan(scenario)
-  history = engine.run(plan, options.max_attempts)
-  report = Report(plan, history, options)
+  (history, report) = run(scenario, options)
   world = model.play(scenario, 40)
   expect_totals(report, world)
   expect_timeline(report, world, options.interval_ms)
   expect_paths(report, world, options.top_paths)
+
+  plan = Plan(scenario)
   for top_paths in 0..report.paths.size {
     expect_paths(Report(plan, history, Options { top_paths }), world, top_paths)
   }

@@ -1,8 +1,7 @@
 // Checks that a call waits as its backoff settings say, or else is refused.
 
-import ./engine
-import ./history { History }
-import ./plan { Plan, Problem }
+import ./plan { Problem }
+import ./runs { history_of, sent_times }
 import ./samples { to, users }
 import ./scenario { CallPolicy, Fault, Scenario, Service }
 
@@ -12,22 +11,17 @@ fn small_scenario(call: CallPolicy) -> Scenario {
   Scenario { services: [db], clients: [users(2, call)] }
 }
 
-// When each of a call's attempts was sent. The original requests are the first calls.
-fn History.sent(self, call: Int) -> List<Int> {
-  @attempts.filter(attempt => Int(attempt.call) == call).map(attempt => attempt.sent_ms)
-}
-
 test "a backoff of 1 ms grows until it outlasts a busy service" {
   call = CallPolicy { ..to("db", 1000, 10), backoff_ms: 1, max_backoff_ms: 5000 }
-  history = engine.run(Plan(small_scenario(call)), 100)
-  expect history.sent(1) == [10, 11, 13, 17, 25, 41, 73, 137]
+  history = history_of(small_scenario(call))
+  expect sent_times(history, 1) == [10, 11, 13, 17, 25, 41, 73, 137]
   expect history.calls[1].call.state == :ended(:success)
 }
 
 test "with no backoff, a call spends all of its attempts at once" {
   call = CallPolicy { ..to("db", 1000, 10), max_backoff_ms: each(none, 0) }
-  history = engine.run(Plan(small_scenario(call)), 100)
-  expect history.sent(1) == List.filled(10, 10)
+  history = history_of(small_scenario(call))
+  expect sent_times(history, 1) == List.filled(10, 10)
   expect history.calls[1].call.state == :ended(:failure)
 }
 
@@ -43,10 +37,10 @@ fn last_waits(call: CallPolicy, is_from_service: Bool) -> Set<Int> {
     scenario.services.push(Service { name: "api", workers: 999, calls: [call] })
   }
 
-  history = engine.run(Plan(scenario), 10_000)
+  history = history_of(scenario)
   last_attempts = history.attempts.filter(attempt => attempt.number == call.max_attempts)
   Set.of(last_attempts.map(last => {
-    last.sent_ms - history.sent(Int(last.call))[call.max_attempts - 2]
+    last.sent_ms - sent_times(history, Int(last.call))[call.max_attempts - 2]
   }))
 }
 

@@ -1,17 +1,14 @@
 // Checks what the random settings mean, without relying on the order in which numbers are drawn.
 
 import random
-import ./engine
-import ./history { History }
 import ./plan { Plan }
+import ./runs { history_of }
 import ./samples { to, users }
 import ./scenario { CallPolicy, Client, Fault, Percent, Scenario, Service }
 
-fn run(scenario: Scenario) -> History { engine.run(Plan(scenario), 100_000) }
-
 // How many of 20,000 jobs fail while all of these faults are in force.
 fn failures(percents: List<Percent>) -> Int {
-  run(Scenario {
+  history_of(Scenario {
     services: [Service { name: "db", workers: 1 }],
     clients: [users(20_000, to("db", 9))],
     faults: percents.map(error_percent => Fault {
@@ -74,7 +71,7 @@ test "faults that overlap do just what one with their totals would" (seed: Int) 
     seed,
   }
 
-  expect run(scenario) == run(Scenario { ..scenario, faults: flattened(faults, 40) })
+  expect history_of(scenario) == history_of(Scenario { ..scenario, faults: flattened(faults, 40) })
 }
 
 // Each of two clients and two services draws 200 numbers from 0 to 999.
@@ -82,7 +79,7 @@ test "no two clients or services get the same random numbers, even with seeds th
   names: List<Text> = ["a", "b"]
   var draws = List<List<Int>>()
   for seed in 0..4 {
-    history = run(Scenario {
+    history = history_of(Scenario {
       services: names.map(name => Service { name: "{name}.db", workers: 999, work_spread_ms: 999 }),
       clients: names.map(name => Client {
         name: "{name}.users",
@@ -113,7 +110,7 @@ test "no two clients or services get the same random numbers, even with seeds th
 test "jitter spreads a wait over the whole of a backoff that has doubled" {
   call = CallPolicy { ..to("db", 1, 4), backoff_ms: 2, max_backoff_ms: 7, jitter: true }
   db = Service { name: "db", workers: 99, work_ms: 1 }
-  history = run(Scenario { services: [db], clients: [users(200, call)] })
+  history = history_of(Scenario { services: [db], clients: [users(200, call)] })
   calls = history.attempts.group_by(attempt => Int(attempt.call)).values()
   (retry, longest) = each((1, 2), (2, 4), (3, 7))
   waits = calls.map(attempts => attempts[retry].sent_ms - attempts[retry - 1].sent_ms - 1)
@@ -128,7 +125,7 @@ fn orders_of_calls(parallel_calls: Bool, seed: Int) -> List<Text> {
   api = Service { name: "api", workers: 99, work_ms: 1, calls, parallel_calls }
   client = Client { name: "users", per_second: 2000, until_ms: 1000, call: to("api", 1, 3) }
   plan = Plan(Scenario { services: [api] + callees, clients: [client], seed })
-  history = engine.run(plan, 100_000)
+  history = history_of(plan.scenario)
   var orders = Map<Int, Text>()
   for attempt in history.attempts {
     record = history.calls[attempt.call]

@@ -2,22 +2,13 @@
 
 import random
 import ./budget { Allowance, Count, max_number }
-import ./engine
 import ./generators { any_random_scenario }
-import ./history { History }
 import ./options { Options }
-import ./plan { Plan }
 import ./report { Report, Retries, ServiceReport, Work }
+import ./runs { history_of, report_of, run }
 import ./samples { to, users }
 import ./scenario { CallPolicy, Client, Fault, Positive, Scenario, Service }
 import ./timeline { Sample }
-
-fn run(scenario: Scenario) -> (History, Report) {
-  plan = Plan(scenario)
-  history = engine.run(plan, 100_000)
-  report = Report(plan, history, Options {})
-  (history, report)
-}
 
 fn one_request(call: CallPolicy) -> Client {
   Client { name: "users", per_second: 1, until_ms: 1000, call }
@@ -42,7 +33,7 @@ test "a deadline covers all of a call's attempts and backoffs" {
 
   // A service that makes the same call is blocked for just as long as it lasts.
   api = Service { name: "api", workers: 1, calls: [call] }
-  (_, relayed) = run(Scenario { services: [api, db], clients: [one_request(to("api", 999))] })
+  relayed = report_of(Scenario { services: [api, db], clients: [one_request(to("api", 999))] })
   expect relayed.services[0].wasted.blocked_ms == ended_ms
   expect relayed.services[0].retries == report.clients[0].retries
 }
@@ -51,7 +42,7 @@ test "a reply at the deadline is late, and one just before it isn't" {
   (deadline_ms, expected) = each((30, (0, 0, 1)), (31, (1, 0, 0)))
   db = Service { name: "db", workers: 1, work_ms: 30 }
   call = CallPolicy { ..to("db", 100), deadline_ms: Count(deadline_ms) }
-  (_, report) = run(Scenario { services: [db], clients: [one_request(call)] })
+  report = report_of(Scenario { services: [db], clients: [one_request(call)] })
   expect outcomes(report) == expected
   expect report.clients[0].retries.out_of_time == 0
 }
@@ -59,7 +50,7 @@ test "a reply at the deadline is late, and one just before it isn't" {
 test "a retry that the deadline stops costs the budget nothing, and isn't refused" {
   call = CallPolicy { ..to("db", 100, 5), backoff_ms: 40, deadline_ms: 100 }
   retry_budget = Allowance { percent: 0, burst: 3 }
-  (_, report) = run(Scenario {
+  report = report_of(Scenario {
     services: [Service { name: "db", workers: 10, work_ms: 10 }],
     clients: [Client { ..one_request(call), until_ms: 4000, retry_budget }],
     faults: [Fault { service: "db", until_ms: 5000, error_percent: 100 }],
@@ -76,7 +67,7 @@ test "the jitter that was drawn decides whether a retry has time, even if the bu
   burst = each(0, 4000)
   client = Client { ..users(4000, call), retry_budget: Allowance { percent: 0, burst } }
   db = Service { name: "db", workers: 99, work_ms: 5 }
-  (_, report) = run(Scenario { services: [db], clients: [client] })
+  report = report_of(Scenario { services: [db], clients: [client] })
   retries = report.clients[0].retries
   expect (retries.out_of_time - 3000).abs() <= 110
   expect retries.out_of_time + (if burst == 0 { retries.refused } else { retries.sent }) == 4000
@@ -85,13 +76,13 @@ test "the jitter that was drawn decides whether a retry has time, even if the bu
 test "a deadline that's far off changes no numbers" (seed: Int) {
   var rng = random.new(seed)
   var scenario = any_random_scenario(edit rng, seed)
-  (_, usual) = run(scenario)
+  usual = report_of(scenario)
   for edit client in scenario.clients { client.call.deadline_ms = max_number }
   for edit service in scenario.services {
     for edit call in service.calls { call.deadline_ms = max_number }
   }
 
-  expect run(scenario).1 == usual
+  expect report_of(scenario) == usual
 }
 
 // Five requests, 10 ms apart, reach a worker that needs 100 ms for each.
@@ -117,7 +108,7 @@ test "a job is dropped if it has no time left, or less than the minimum" {
     (131, (0, 5, 0), 0, 0, 5, 0),
   )
 
-  (_, report) = run(crowded(to("db", 130), Count(minimum)))
+  report = report_of(crowded(to("db", 130), Count(minimum)))
   expect outcomes(report) == ended
   expect report.services[0] == ServiceReport {
     name: "db",
@@ -131,7 +122,7 @@ test "a job is dropped if it has no time left, or less than the minimum" {
 }
 
 test "a stale job keeps its place in the queue, and counts toward its limit" {
-  (_, report) = run(crowded(to("db", 15), queue_limit: 2))
+  report = report_of(crowded(to("db", 15), queue_limit: 2))
   db = report.services[0]
   expect outcomes(report) == (0, 2, 3)
   expect (db.wasted.jobs, db.dropped, db.rejected) == (1, 2, 2)
@@ -140,7 +131,7 @@ test "a stale job keeps its place in the queue, and counts toward its limit" {
 test "a job is dropped at the moment when its attempt expires, by its timeout or its deadline" {
   (ms, started_ms) = each((90, [0, 100, 100, 200, 200]), (91, [0, 100, 200, 200, 200]))
   call = each(to("db", Positive(ms)), CallPolicy { ..to("db", 999), deadline_ms: Count(ms) })
-  (history, _) = run(crowded(call))
+  history = history_of(crowded(call))
   expect history.attempts.map(attempt => attempt.started_ms) == started_ms
 }
 
@@ -153,8 +144,7 @@ test "a sender that's still waiting may retry a dropped attempt" {
 test "paths and the timeline count a dropped attempt, which leaves the queue when it's dropped" {
   var scenario = crowded(to("db", 15))
   scenario.clients.push(Client { name: "idle", per_second: 0, until_ms: 150, call: to("db", 1) })
-  plan = Plan(scenario)
-  report = Report(plan, engine.run(plan, 1000), Options { interval_ms: 50 })
+  report = report_of(scenario, Options { interval_ms: 50 })
   expect report.paths.map(each => (each.attempts, each.wasted_ms)) == [(5, 100)]
   expect report.timeline.map(each => each.services[0])
     == [Sample { attempts: 5, queued: 4 }, Sample { queued: 4 }, Sample {}]
@@ -200,7 +190,7 @@ test "each call, in turn or in parallel, has the job's deadline or its own, whic
   }
 
   db = Service { name: "db", workers: 9, work_ms: 5 }
-  (history, _) = run(Scenario { services: [api, db], clients: [one_request(to("api", 100))] })
+  history = history_of(Scenario { services: [api, db], clients: [one_request(to("api", 100))] })
   expect history.calls.filter_map(record => record.call.deadline).sorted() == [40, 100, 100]
 }
 

@@ -1,11 +1,8 @@
 import ./budget { Allowance, Count }
 import ./call { State }
+import ./runs { history_of }
 import ./samples { to, users }
 import ./scenario { CallPolicy, Client, Fault, Scenario, Service }
-
-fn history_of(services: List<Service>, client: Client, faults: List<Fault> = []) -> History {
-  run(Plan(Scenario { services, clients: [client], faults }), 1000)
-}
 
 fn History.outcomes(self) -> List<State> {
   @calls.filter(record => record.parent is none).map(record => record.call.state)
@@ -17,14 +14,18 @@ fn History.times(self) -> List<(Int, Int, Int)> {
 }
 
 test "time in the queue counts toward a timeout, and abandoned jobs still run" {
-  history = history_of([Service { name: "db", workers: 1, work_ms: 30 }], users(3, to("db", 50)))
+  history = history_of(Scenario {
+    services: [Service { name: "db", workers: 1, work_ms: 30 }],
+    clients: [users(3, to("db", 50))],
+  })
+
   expect history.times() == [(0, 0, 30), (10, 30, 60), (20, 60, 90)]
   expect history.outcomes() == [:ended(:success), :ended(:timeout), :ended(:timeout)]
 }
 
 test "a full queue fails at once, but a worker that's just been freed is used" {
   db = Service { name: "db", workers: 1, queue_limit: 0, work_ms: 20 }
-  history = history_of([db], users(3, to("db", 50)))
+  history = history_of(Scenario { services: [db], clients: [users(3, to("db", 50))] })
   expect history.times() == [(0, 0, 20), (10, 10, 10), (20, 20, 40)]
   expect history.outcomes() == [:ended(:success), :ended(:failure), :ended(:success)]
 }
@@ -34,8 +35,8 @@ test "a call that takes no time can lose a tie with the next request" {
   calls: List<CallPolicy> = [to("cache", 1000)]
   api = Service { name: "api", workers: 1, queue_limit: 0, work_ms: Count(api_ms), calls }
   cache = Service { name: "cache", workers: 100, work_ms: Count(cache_ms) }
-  plan = Plan(Scenario { services: [api, cache], clients: [users(1000, to("api", 1000))] })
-  expect run(plan, 2000).attempts.count(attempt => attempt.fate is :rejected) == rejected
+  history = history_of(Scenario { services: [api, cache], clients: [users(1000, to("api", 1000))] })
+  expect history.attempts.count(attempt => attempt.fate is :rejected) == rejected
 }
 
 test "within one request, a direct call wins a tie with one that goes through another service" {
@@ -45,13 +46,17 @@ test "within one request, a direct call wins a tie with one that goes through an
   db = Service { name: "db", workers: 1, queue_limit: 0, work_ms: 10 }
   clients = List.filled(1, users(1, to("api", 99)))
   plan = Plan(Scenario { services: [api, proxy, db], clients, seed: each(0..8) })
-  history = run(plan, 1000)
+  history = history_of(plan.scenario)
   rejected = history.attempts.filter(attempt => attempt.fate is :rejected)
   expect rejected.map(attempt => plan.links[history.calls[attempt.call].link].sender) == [1]
 }
 
 test "a late reply doesn't answer the retry that's waiting" {
-  history = history_of([Service { name: "db", workers: 9, work_ms: 30 }], users(1, to("db", 20, 2)))
+  history = history_of(Scenario {
+    services: [Service { name: "db", workers: 9, work_ms: 30 }],
+    clients: [users(1, to("db", 20, 2))],
+  })
+
   expect history.times() == [(0, 0, 30), (20, 20, 50)]
   expect history.outcomes() == [:ended(:timeout)]
 }
@@ -59,14 +64,18 @@ test "a late reply doesn't answer the retry that's waiting" {
 test "retries back off, and stop when the budget is spent" {
   call = CallPolicy { ..to("db", 5, 9), backoff_ms: 10, max_backoff_ms: 25 }
   client = Client { ..users(1, call), retry_budget: Allowance { percent: 0, burst: 3 } }
-  history = history_of([Service { name: "db", workers: 9, work_ms: 30 }], client)
+  history = history_of(Scenario {
+    services: [Service { name: "db", workers: 9, work_ms: 30 }],
+    clients: [client],
+  })
+
   expect history.attempts.map(attempt => attempt.sent_ms) == [0, 15, 40, 70]
 }
 
 test "a job holds its worker through its calls, which it makes in turn" {
   api = Service { name: "api", workers: 1, work_ms: 1, calls: [to("db", 50), to("db", 50)] }
   db = Service { name: "db", workers: 9, work_ms: 10 }
-  history = history_of([api, db], users(2, to("api", 99)))
+  history = history_of(Scenario { services: [api, db], clients: [users(2, to("api", 99))] })
   expect history.times()
     == [(0, 0, 21), (1, 1, 11), (10, 21, 42), (11, 11, 21), (22, 22, 32), (32, 32, 42)]
 }
@@ -74,7 +83,7 @@ test "a job holds its worker through its calls, which it makes in turn" {
 test "a child's timeout fails its job, which skips its other calls" {
   api = Service { name: "api", workers: 1, calls: [to("db", 5), to("db", 50)] }
   db = Service { name: "db", workers: 9, work_ms: 10 }
-  history = history_of([api, db], users(1, to("api", 99)))
+  history = history_of(Scenario { services: [api, db], clients: [users(1, to("api", 99))] })
   expect history.times() == [(0, 0, 5), (0, 0, 10)]
   expect history.outcomes() == [:ended(:failure)]
 }
@@ -82,7 +91,7 @@ test "a child's timeout fails its job, which skips its other calls" {
 test "a job goes on retrying its child after its own requester has given up" {
   api = Service { name: "api", workers: 1, calls: [to("db", 20, 3)] }
   db = Service { name: "db", workers: 9, work_ms: 30 }
-  history = history_of([api, db], users(1, to("api", 5)))
+  history = history_of(Scenario { services: [api, db], clients: [users(1, to("api", 5))] })
   expect history.times() == [(0, 0, 60), (0, 0, 30), (20, 20, 50), (40, 40, 70)]
   expect history.outcomes() == [:ended(:timeout)]
 }
@@ -100,7 +109,7 @@ test "a fault slows the jobs that start during it, and overlapping delays add up
     Fault { service: "db", from_ms: 20, until_ms: 21, delay_ms: 5 },
   ]
   db = Service { name: "db", workers: 9, work_ms: 1 }
-  expect history_of([db], users(4, to("db", 999)), faults).times()
+  expect history_of(Scenario { services: [db], clients: [users(4, to("db", 999))], faults }).times()
     == [(0, 0, 1), (10, 10, 111), (20, 20, 126), (30, 30, 31)]
 }
 
@@ -108,21 +117,31 @@ test "an injected error comes after the job's own work, and a retry can outlast 
   api = Service { name: "api", workers: 1, work_ms: 5, calls: [to("db", 50)] }
   db = Service { name: "db", workers: 1, work_ms: 1 }
   fault = Fault { service: "api", until_ms: 5, error_percent: 100 }
-  history = history_of([api, db], users(1, to("api", 99, 2)), [fault])
+  history = history_of(Scenario {
+    services: [api, db],
+    clients: [users(1, to("api", 99, 2))],
+    faults: [fault],
+  })
+
   expect history.times() == [(0, 0, 5), (5, 5, 11), (10, 10, 11)]
   expect history.outcomes() == [:ended(:success)]
 }
 
 test "about the given share of jobs fail" {
   fault = Fault { service: "db", until_ms: 10_000, error_percent: 30 }
-  history = history_of([Service { name: "db", workers: 1 }], users(1000, to("db", 9)), [fault])
+  history = history_of(Scenario {
+    services: [Service { name: "db", workers: 1 }],
+    clients: [users(1000, to("db", 9))],
+    faults: [fault],
+  })
+
   expect 250 <= history.outcomes().count(state => state == :ended(:failure)) <= 350
 }
 
 test "work and jittered backoffs take every time in their ranges, and no other" {
   db = Service { name: "db", workers: 99, work_ms: 5, work_spread_ms: 2 }
   call = CallPolicy { ..to("db", 1, 2), backoff_ms: 3, jitter: true }
-  history = history_of([db], users(200, call))
+  history = history_of(Scenario { services: [db], clients: [users(200, call)] })
   expect Set.of(history.attempts.map(job => job.worked_ms - job.started_ms)) == Set.of([5, 6, 7])
 
   // Requests are 10 ms apart, and time out after 1.
@@ -133,7 +152,7 @@ test "work and jittered backoffs take every time in their ranges, and no other" 
 fn arrivals(seed: Int, call: CallPolicy) -> List<Int> {
   client = Client { ..users(200, call), from_ms: 1000, random_arrivals: true }
   db = Service { name: "db", workers: 1, work_spread_ms: 30 }
-  history = run(Plan(Scenario { services: [db], clients: [client], seed }), 1000)
+  history = history_of(Scenario { services: [db], clients: [client], seed })
   history.calls.map(record => record.opened_ms)
 }
 
@@ -152,7 +171,7 @@ test "parallel calls go out together, and the job waits for the last even if one
   var orders = Set<Bool>()
   for seed in 0..8 {
     plan = Plan(Scenario { services: [api, db], clients: [users(1, to("api", 99))], seed })
-    history = run(plan, 1000)
+    history = history_of(plan.scenario)
     is_as_listed = history.calls[1].link == plan.links_from[0][0]
     orders.add(is_as_listed)
 

@@ -2,17 +2,9 @@
 
 import random { Rng }
 import ./budget { Allowance }
-import ./engine
-import ./options { Options }
-import ./plan { Plan }
-import ./report { Report }
+import ./runs { report_of }
 import ./samples { to }
 import ./scenario { CallPolicy, Client, Fault, Name, Scenario, Service }
-
-fn report_of(scenario: Scenario) -> Report {
-  plan = Plan(scenario)
-  Report(plan, engine.run(plan, 1_000_000), Options {})
-}
 
 test "two clients with the same settings get the same preview, though one is listed first" {
   db = Service { name: "db", workers: 30, queue_limit: 100, work_ms: 8, work_spread_ms: 4 }

@@ -1,6 +1,5 @@
-import ./engine
 import ./options { Options }
-import ./report { Report }
+import ./runs { report_of }
 import ./samples { to, users }
 import ./scenario { Client, Fault, Scenario, Service }
 
@@ -10,8 +9,7 @@ fn paths_of(
   top_paths: u8 = 10,
   faults: List<Fault> = [],
 ) -> List<PathReport> {
-  plan = Plan(Scenario { services, clients, faults })
-  Report(plan, engine.run(plan, 1000), Options { top_paths }).paths
+  report_of(Scenario { services, clients, faults }, Options { top_paths }).paths
 }
 
 fn summary(paths: [PathReport]) -> List<Text> {

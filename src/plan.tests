@@ -1,5 +1,5 @@
 import ./budget { Allowance }
-import ./engine
+import ./runs { history_of }
 import ./scenario { Client, Fault, Name, Service }
 
 fn service(name: Name, calls: List<Name>) -> Service {
@@ -164,6 +164,6 @@ test "of several problems, the kind decides which is reported, and not where eac
   expect Plan(with_problems_from(9)) fails :minimum_without_deadlines("b")
   expect Plan(with_problems_from(10)) fails :unused_retry_after("a")
 
-  history = engine.run(Plan(with_problems_from(11)), 1000)
+  history = history_of(with_problems_from(11))
   expect history.calls[0].call.state == :ended(:success)
 }

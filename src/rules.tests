@@ -2,12 +2,10 @@
 // deadlines and services that say when to retry.
 
 import random
-import ./engine
 import ./generators { any_random_scenario, with_deadlines, with_retry_afters }
 import ./history { Attempt, History }
-import ./options { Options }
 import ./plan { Link, Plan }
-import ./report { Report }
+import ./runs { history_of, report_of, run }
 
 fn any_plan(seed: Int) -> Plan {
   var rng = random.new(seed)
@@ -16,8 +14,6 @@ fn any_plan(seed: Int) -> Plan {
   if each(false, true) { scenario = with_retry_afters(scenario, edit rng) }
   Plan(scenario)
 }
-
-fn run(plan: Plan) -> History { engine.run(plan, 1_000_000) }
 
 fn link_of(plan: Plan, history: History, attempt: Attempt) -> Link {
   plan.links[history.calls[attempt.call].link]
@@ -47,8 +43,8 @@ test "every request ends once, and only a good reply before its timeout makes it
   seed: Int,
 ) {
   plan = any_plan(seed)
-  history = run(plan)
-  for index, client in Report(plan, history, Options {}).clients {
+  (history, report) = run(plan.scenario)
+  for index, client in report.clients {
     expect client.requests.total == plan.scenario.clients[index].request_count()
   }
 
@@ -92,7 +88,7 @@ fn balance_changes(plan: Plan, history: History, sender: Int, percent: Int) -> L
 
 test "at no point has a sender retried more than its budget allows" (seed: Int) {
   plan = any_plan(seed)
-  history = run(plan)
+  history = history_of(plan.scenario)
   allowances = plan.scenario.services.map(service => service.retry_budget)
     + plan.scenario.clients.map(client => client.retry_budget)
 
@@ -119,8 +115,7 @@ test "at no point has a sender retried more than its budget allows" (seed: Int) 
 
 test "a service keeps to its workers and its queue, and counts each job's work once" (seed: Int) {
   plan = any_plan(seed)
-  history = run(plan)
-  report = Report(plan, history, Options {})
+  (history, report) = run(plan.scenario)
   for node, service in plan.scenario.services {
     jobs = history.attempts.filter(
       job => job.fate is :served and link_of(plan, history, job).target == node
@@ -140,7 +135,7 @@ test "a service keeps to its workers and its queue, and counts each job's work o
 
 test "no attempt is sent at or after its call's deadline" (seed: Int) {
   plan = any_plan(seed)
-  history = run(plan)
+  history = history_of(plan.scenario)
   for attempt in history.attempts { expect attempt.sent_ms < deadline_of(plan, history, attempt) }
 }
 
@@ -148,7 +143,7 @@ test "a service that honors deadlines starts just the jobs that have time, and w
   seed: Int,
 ) {
   plan = any_plan(seed)
-  history = run(plan)
+  history = history_of(plan.scenario)
   for job in history.attempts {
     service = plan.scenario.services[link_of(plan, history, job).target]
     expiry = expiry_of(plan, history, job)
@@ -166,7 +161,7 @@ test "a retry waits as long as a rejection or a drop asked, and no longer unless
   seed: Int,
 ) {
   plan = any_plan(seed)
-  history = run(plan)
+  history = history_of(plan.scenario)
   for _, attempts in history.attempts.group_by(attempt => Int(attempt.call)) {
     link = link_of(plan, history, attempts[0])
     longest_backoff = link.policy.max_backoff_ms else link.policy.backoff_ms
@@ -183,5 +178,5 @@ test "a retry waits as long as a rejection or a drop asked, and no longer unless
 
 test "a scenario always gives the same report" (seed: Int) {
   plan = any_plan(seed)
-  expect Report(plan, run(plan), Options {}) == Report(plan, run(plan), Options {})
+  expect report_of(plan.scenario) == report_of(plan.scenario)
 }

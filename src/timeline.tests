@@ -1,13 +1,11 @@
-import ./engine
-import ./report { Report }
+import ./runs { report_of }
 import ./samples { to, users }
 import ./scenario { Scenario, Service }
 
 // Five requests, 10 ms apart, reach a worker that needs 30 ms for each.
 fn crowded(options: Options) -> List<Interval> {
   db = Service { name: "db", workers: 1, work_ms: 30 }
-  plan = Plan(Scenario { services: [db], clients: [users(5, to("db", 60))] })
-  Report(plan, engine.run(plan, 1000), options).timeline
+  report_of(Scenario { services: [db], clients: [users(5, to("db", 60))] }, options).timeline
 }
 
 test "an interval has the requests that began in it, and the queue at its end" {
@@ -28,14 +26,13 @@ test "a timeline may use all of max_samples, and no more" {
 
 test "each service's samples count toward max_samples" {
   db = Service { name: "db", workers: 1 }
-  plan = Plan(Scenario {
+  scenario = Scenario {
     services: [db, Service { ..db, name: "idle" }],
     clients: [users(5, to("db", 60))],
-  })
+  }
 
-  history = engine.run(plan, 1000)
-  expect Report(plan, history, Options { interval_ms: 1, max_samples: 100 }).timeline.size == 50
-  expect Report(plan, history, Options { interval_ms: 1, max_samples: 99 }) fails TooManySamples {
+  expect report_of(scenario, Options { interval_ms: 1, max_samples: 100 }).timeline.size == 50
+  expect report_of(scenario, Options { interval_ms: 1, max_samples: 99 }) fails TooManySamples {
     limit: 99,
   }
 }
