@@ -3,12 +3,13 @@
 import random
 import ./generators { any_random_scenario, any_scenario, with_deadlines, with_retry_afters }
 import ./model { Job, Request, World }
+import ./numbers { Positive }
 import ./options { Options }
 import ./outcomes { Outcomes }
 import ./plan { Plan }
 import ./report { Report, Retries, ServiceReport, Work }
 import ./runs { run }
-import ./scenario { Positive, Scenario }
+import ./scenario { Scenario }
 import ./timeline { Sample }
 
 fn expect_outcomes(got: Outcomes, requests: [Request]) {

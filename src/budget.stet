@@ -1,11 +1,7 @@
 // A retry budget: a token bucket that first attempts fill and retries drain.
 
 import json { Json }
-
-// The largest number in a scenario. Any product of two fits in an Int, with room to add.
-pub const max_number = 1_000_000_000
-
-pub type Count = Int where 0 <= it <= max_number
+import ./numbers { Count }
 
 // Each first attempt earns `percent` hundredths of a retry. At most `burst` retries can be saved
 // up, and that's how many there are at the start.

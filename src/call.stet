@@ -2,10 +2,9 @@
 // original request is a call too.
 
 import random { Rng }
-import ./budget { Budget, Count, max_number }
-import ./scenario { CallPolicy, Positive }
-
-pub type AttemptLimit = Int where 1 <= it <= max_number
+import ./budget { Budget }
+import ./numbers { Count, Positive }
+import ./scenario { CallPolicy }
 
 pub type Outcome = success | failure | timeout
 
@@ -18,7 +17,7 @@ pub type Step = ignore | retry(Int) | end(Outcome)
 
 // Attempts are numbered from 1, so `sent` is also the number of the latest.
 pub type Call {
-  pub readonly limit: AttemptLimit,
+  pub readonly limit: Positive,
   pub readonly deadline: Int?,
   pub readonly sent: Size,
   pub readonly state: State,
@@ -97,7 +96,7 @@ spec fn follows(step: Step, was: Call, now: Call, budget_was: Budget, budget: Bu
   }
 }
 
-pub fn Call.new(limit: AttemptLimit, deadline: Int? = none) -> Call {
+pub fn Call.new(limit: Positive, deadline: Int? = none) -> Call {
   claim result.limit == limit and result.deadline == deadline
   claim result.sent == 0 and result.state is :due
 

@@ -1,10 +1,11 @@
 // Checks what the random settings mean, without relying on the order in which numbers are drawn.
 
 import random
+import ./numbers { Percent }
 import ./plan { Plan }
 import ./runs { history_of }
 import ./samples { to, users }
-import ./scenario { CallPolicy, Client, Fault, Percent, Scenario, Service }
+import ./scenario { CallPolicy, Client, Fault, Scenario, Service }
 
 // How many of 20,000 jobs fail while all of these faults are in force.
 fn failures(percents: List<Percent>) -> Int {

@@ -1,13 +1,14 @@
 // Checks deadlines on whole runs whose every number can be worked out by hand.
 
 import random
-import ./budget { Allowance, Count, max_number }
+import ./budget { Allowance }
 import ./generators { any_random_scenario }
+import ./numbers { Count, Positive, max_number }
 import ./options { Options }
 import ./report { Report, Retries, ServiceReport, Work }
 import ./runs { history_of, report_of, run }
 import ./samples { to, users }
-import ./scenario { CallPolicy, Client, Fault, Positive, Scenario, Service }
+import ./scenario { CallPolicy, Client, Fault, Scenario, Service }
 import ./timeline { Sample }
 
 fn one_request(call: CallPolicy) -> Client {

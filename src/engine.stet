@@ -6,9 +6,9 @@ import random
 import ./budget { Budget }
 import ./call { Call, Step }
 import ./history { Attempt, AttemptId, CallId, CallRecord, Fate, History }
+import ./numbers { Positive }
 import ./plan { Link, LinkId, Plan }
 import ./pool { Pool }
-import ./scenario { Positive }
 
 pub data TooManyAttempts { limit: Int }
 

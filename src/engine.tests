@@ -1,5 +1,6 @@
-import ./budget { Allowance, Count }
+import ./budget { Allowance }
 import ./call { State }
+import ./numbers { Count }
 import ./runs { history_of }
 import ./samples { to, users }
 import ./scenario { CallPolicy, Client, Fault, Scenario, Service }

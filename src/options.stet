@@ -1,8 +1,7 @@
 // What the backend chooses, whatever the customer's scenario says.
 
 import json { Json }
-import ./budget { Count }
-import ./scenario { Positive }
+import ./numbers { Count, Positive }
 
 pub data Options is Json {
   // A run's time and memory grow with its attempts, which retries can multiply at every hop.

@@ -1,7 +1,7 @@
 // A scenario that has been checked, with numbers in place of names.
 
 import graph
-import ./budget { max_number }
+import ./numbers { max_number }
 import ./scenario { CallPolicy, Scenario }
 
 pub type Problem =

@@ -1,13 +1,14 @@
 // Checks the waits that services ask for, on whole runs whose every number can be worked out by
 // hand.
 
-import ./budget { Allowance, Count }
+import ./budget { Allowance }
 import ./call { Outcome }
 import ./history { History }
+import ./numbers { Count, Positive }
 import ./report { Retries }
 import ./runs { history_of, run, sent_times }
 import ./samples { to, users }
-import ./scenario { CallPolicy, Client, Fault, Positive, Scenario, Service }
+import ./scenario { CallPolicy, Client, Fault, Scenario, Service }
 
 // A request at 0 ms keeps it busy until 100 ms, and it rejects all others meanwhile.
 fn db_asking(retry_after_ms: Count) -> Service {

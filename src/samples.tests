@@ -1,9 +1,9 @@
 // Short ways to write a scenario in a test.
 
-import ./call { AttemptLimit }
-import ./scenario { CallPolicy, Client, Name, Positive }
+import ./numbers { Positive }
+import ./scenario { CallPolicy, Client, Name }
 
-pub fn to(service: Name, timeout_ms: Positive, max_attempts: AttemptLimit = 1) -> CallPolicy {
+pub fn to(service: Name, timeout_ms: Positive, max_attempts: Positive = 1) -> CallPolicy {
   CallPolicy { service, timeout_ms, max_attempts }
 }
 

@@ -2,12 +2,10 @@
 
 import json { Json }
 import random { Rng }
-import ./budget { Allowance, Count, max_number }
-import ./call { AttemptLimit }
+import ./budget { Allowance }
+import ./numbers { Count, Percent, Positive }
 
 pub type Name = Text where not it.is_empty(), "can't be empty"
-pub type Positive = Int where 1 <= it <= max_number
-pub type Percent = Int where 0 <= it <= 100
 
 pub data Scenario is Json {
   services: List<Service> = [],
@@ -61,7 +59,7 @@ pub data CallPolicy {
   // For the whole call, from its first attempt, including its backoffs. With 0, there's none.
   deadline_ms: Count = 0,
   // This counts the first attempt, so 1 means no retries.
-  max_attempts: AttemptLimit = 1,
+  max_attempts: Positive = 1,
   // The wait before the first retry. It doubles for each later one, up to max_backoff_ms, and stays
   // the same if that's none.
   backoff_ms: Count = 0,

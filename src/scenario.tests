@@ -1,3 +1,5 @@
+import ./numbers { max_number }
+
 test "a backoff doubles up to its maximum, and is fixed without one" {
   fixed = CallPolicy { service: "db", timeout_ms: 1, backoff_ms: 10 }
   growing = CallPolicy { ..fixed, max_backoff_ms: 50 }
