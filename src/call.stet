@@ -2,7 +2,7 @@
 // original request is a call too.
 
 import random { Rng }
-import ./budget { Budget }
+import ./ledger { Ledger }
 import ./numbers { Count, Positive }
 import ./scenario { CallPolicy }
 
@@ -60,39 +60,39 @@ spec fn Call.retry_time(self, now: Int, asked_ms: Int, policy: CallPolicy, dice:
 }
 
 // The step that has to follow when the awaited attempt has this outcome.
-spec fn Call.step_after(self, outcome: Outcome, retry_ms: Int, budget: Budget) -> Step {
+spec fn Call.step_after(self, outcome: Outcome, retry_ms: Int, ledger: Ledger) -> Step {
   if outcome != :success
       and @sent < @limit
       and @is_before_deadline(retry_ms)
-      and budget.allows_retry() {
+      and ledger.budget.allows_retry() {
     :retry(retry_ms)
   } else {
     :end(outcome)
   }
 }
 
-// Whether the budget counted a retry as out of time just if the limit allowed it and the deadline
-// didn't, and then neither paid for it nor refused it.
+// Whether the ledger counted a retry as out of time just if the limit allowed it and the deadline
+// didn't, and then the budget neither paid for it nor refused it.
 spec fn Call.notes_out_of_time(
   self,
   outcome: Outcome,
   retry_ms: Int,
-  was: Budget,
-  now: Budget,
+  was: Ledger,
+  now: Ledger,
 ) -> Bool {
   is_stopped = outcome != :success and @sent < @limit and not @is_before_deadline(retry_ms)
   now.out_of_time == was.out_of_time + Int(is_stopped)
     and if is_stopped {
-      now.hundredths == was.hundredths and now.refusals == was.refusals
+      now.budget.hundredths == was.budget.hundredths and now.refusals == was.refusals
     }
 }
 
-// Whether a call and its sender's budget changed just as `step` says.
-spec fn follows(step: Step, was: Call, now: Call, budget_was: Budget, budget: Budget) -> Bool {
-  now.sent == was.sent and budget.first_attempts == budget_was.first_attempts and match step {
-    :ignore => now == was and budget == budget_was
-    :retry(_) => now.state is :due and budget.retries == budget_was.retries + 1
-    :end(outcome) => now.state == :ended(outcome) and budget.retries == budget_was.retries
+// Whether a call and its sender's ledger changed just as `step` says.
+spec fn follows(step: Step, was: Call, now: Call, ledger_was: Ledger, ledger: Ledger) -> Bool {
+  now.sent == was.sent and ledger.first_attempts == ledger_was.first_attempts and match step {
+    :ignore => now == was and ledger == ledger_was
+    :retry(_) => now.state is :due and ledger.retries == ledger_was.retries + 1
+    :end(outcome) => now.state == :ended(outcome) and ledger.retries == ledger_was.retries
   }
 }
 
@@ -115,15 +115,15 @@ pub fn Call.expiry(self, sent_ms: Int, timeout_ms: Positive) -> Int {
 fn Call.is_too_late(self, at_ms: Int) -> Bool { @deadline is some(deadline) and at_ms >= deadline }
 
 // Sends the attempt that's due. A retry was paid for when it was allowed.
-pub fn Call.send(edit self, expiry: Int, edit budget: Budget) {
+pub fn Call.send(edit self, expiry: Int, edit ledger: Ledger) {
   require @state is :due
   claim @sent == old @sent + 1 and @state == :waiting(expiry)
 
   // Retries earn nothing, or a storm would pay for itself.
-  claim if @sent > 1 { budget == old budget }
-  claim if @sent == 1 { budget.first_attempts == old budget.first_attempts + 1 }
+  claim if @sent > 1 { ledger == old ledger }
+  claim if @sent == 1 { ledger.first_attempts == old ledger.first_attempts + 1 }
 
-  if @sent == 0 { budget.note_first_attempt() }
+  if @sent == 0 { ledger.note_first_attempt() }
   @sent += 1
   @state = :waiting(expiry)
 }
@@ -138,20 +138,20 @@ pub fn Call.receive_reply(
   now: Int,
   policy: CallPolicy,
   edit dice: Rng,
-  edit budget: Budget,
+  edit ledger: Ledger,
 ) -> Step {
   spec is_in_time = attempt == old @sent and old @state is :waiting(limit) and now < limit
   spec outcome = if is_ok { Outcome.success } else { Outcome.failure }
   spec retry_ms = (old self).retry_time(now, asked_ms, policy, old dice)
 
   claim result
-    == if is_in_time { (old self).step_after(outcome, retry_ms, old budget) } else { :ignore }
-  claim follows(result, old self, self, old budget, budget)
+    == if is_in_time { (old self).step_after(outcome, retry_ms, old ledger) } else { :ignore }
+  claim follows(result, old self, self, old ledger, ledger)
   claim if is_in_time {
-    (old self).notes_out_of_time(outcome, retry_ms, old budget, budget)
+    (old self).notes_out_of_time(outcome, retry_ms, old ledger, ledger)
   }
 
-  claim if (old self).is_over(attempt) { self == old self and budget == old budget }
+  claim if (old self).is_over(attempt) { self == old self and ledger == old ledger }
 
   :waiting(expiry) = @state else return :ignore
   if attempt != @sent or now >= expiry { return :ignore }
@@ -161,7 +161,7 @@ pub fn Call.receive_reply(
     now,
     policy,
     edit dice,
-    edit budget,
+    edit ledger,
   )
 }
 
@@ -172,22 +172,22 @@ pub fn Call.time_out(
   now: Int,
   policy: CallPolicy,
   edit dice: Rng,
-  edit budget: Budget,
+  edit ledger: Ledger,
 ) -> Step {
   spec is_awaited = attempt == old @sent and old @state is :waiting(_)
   spec retry_ms = (old self).retry_time(now, 0, policy, old dice)
 
   claim result
-    == if is_awaited { (old self).step_after(:timeout, retry_ms, old budget) } else { :ignore }
-  claim follows(result, old self, self, old budget, budget)
+    == if is_awaited { (old self).step_after(:timeout, retry_ms, old ledger) } else { :ignore }
+  claim follows(result, old self, self, old ledger, ledger)
   claim if is_awaited {
-    (old self).notes_out_of_time(:timeout, retry_ms, old budget, budget)
+    (old self).notes_out_of_time(:timeout, retry_ms, old ledger, ledger)
   }
 
   claim if attempt <= @sent { @is_over(attempt) }
 
   if attempt != @sent or @state is not :waiting(_) { return :ignore }
-  @close_attempt(:timeout, 0, now, policy, edit dice, edit budget)
+  @close_attempt(:timeout, 0, now, policy, edit dice, edit ledger)
 }
 
 fn Call.close_attempt(
@@ -197,7 +197,7 @@ fn Call.close_attempt(
   now: Int,
   policy: CallPolicy,
   edit dice: Rng,
-  edit budget: Budget,
+  edit ledger: Ledger,
 ) -> Step {
   proved require @state is :waiting(_)
 
@@ -209,8 +209,8 @@ fn Call.close_attempt(
 
     // The budget comes last, so that it isn't charged for a retry that's ruled out anyway.
     if @is_too_late(now + asked_ms) or (drawn_ms is some(wait_ms) and @is_too_late(now + wait_ms)) {
-      budget.note_out_of_time()
-    } else if budget.pay_for_retry() {
+      ledger.note_out_of_time()
+    } else if ledger.pay_for_retry() {
       @state = :due
       return :retry(now + max(drawn_ms else policy.draw_wait(@sent, edit dice), asked_ms))
     }

@@ -3,9 +3,9 @@
 part proofs/deadlines, proofs/ending, proofs/lateness, proofs/waiting
 
 import random
-import ./budget { Budget }
 import ./call { Call, Step }
 import ./history { Attempt, AttemptId, CallId, CallRecord, Fate, History }
+import ./ledger { Ledger }
 import ./numbers { Positive }
 import ./plan { Link, LinkId, Plan }
 import ./pool { Pool }
@@ -141,20 +141,20 @@ pub fn run(plan: Plan, max_attempts: Positive) -> History fails TooManyAttempts 
 
   // A budget with a percentage never turns retries off: it refuses one only if it paid for another.
   claim if succeeds {
-    every node, budget in result.budgets {
+    every node, ledger in result.ledgers {
       if plan.scenario.allowance_of(node) is some(allowed) and allowed.percent > 0 {
-        budget.refusals == 0 or result.retries_by(plan, node) > 0
+        ledger.refusals == 0 or result.retries_by(plan, node) > 0
       }
     }
   }
 
   services = plan.scenario.services
-  budgets = services.map(service => Budget(service.retry_budget))
-    + plan.scenario.clients.map(client => Budget(client.retry_budget))
+  ledgers = services.map(service => Ledger(service.retry_budget))
+    + plan.scenario.clients.map(client => Ledger(client.retry_budget))
   var engine = Engine {
     plan,
     max_attempts,
-    history: History { budgets },
+    history: History { ledgers },
     stations: services.map(service => Station {
       pool: Pool<AttemptId>.new(service.workers, service.queue_limit),
     }),
@@ -305,7 +305,7 @@ fn Engine.send(edit self, id: CallId) {
 
   link = @plan.links[@history.calls[id].link]
   expiry = @history.calls[id].call.expiry(@now, link.policy.timeout_ms)
-  @history.calls[id].call.send(expiry, edit @history.budgets[link.sender])
+  @history.calls[id].call.send(expiry, edit @history.ledgers[link.sender])
   @history.attempts.push(Attempt {
     call: id,
     number: @history.calls[id].call.sent,
@@ -333,7 +333,7 @@ fn Engine.time_out(edit self, id: AttemptId) {
     @now,
     link.policy,
     edit @dice[link.sender],
-    edit @history.budgets[link.sender],
+    edit @history.ledgers[link.sender],
   )
 
   // The other calls are as they were. Without this step, the proof needs a long search.
@@ -368,7 +368,7 @@ fn Engine.deliver_reply(edit self, id: AttemptId) {
     @now,
     link.policy,
     edit @dice[link.sender],
-    edit @history.budgets[link.sender],
+    edit @history.ledgers[link.sender],
   )
   @history.attempts[id].was_in_time = step != :ignore
   @holds = proof_only(@holds + new_holds)

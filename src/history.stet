@@ -1,7 +1,7 @@
 // The record of a run. The engine writes it, and the report is worked out from it.
 
-import ./budget { Budget }
 import ./call { Call }
+import ./ledger { Ledger }
 import ./plan { LinkId, Plan }
 
 pub type CallId = index of History.calls
@@ -12,7 +12,7 @@ pub data History {
   calls: List<CallRecord> = [],
   attempts: List<Attempt> = [],
   // One for each of the plan's nodes.
-  budgets: List<Budget>,
+  ledgers: List<Ledger>,
 }
 
 pub data CallRecord {
@@ -106,9 +106,9 @@ pub spec fn History.retries_by(self, plan: Plan, node: Int) -> Int {
 // Each node's budget has that node's allowance. It has earned from just that node's first attempts,
 // and has paid for just its retries.
 pub spec fn History.charges_senders(self, plan: Plan) -> Bool {
-  @budgets.size == plan.scenario.node_count() and every node, budget in @budgets {
-    budget.allowance == plan.scenario.allowance_of(node)
-      and budget.first_attempts == @first_attempts_by(plan, node)
-      and budget.retries == @retries_by(plan, node)
+  @ledgers.size == plan.scenario.node_count() and every node, ledger in @ledgers {
+    ledger.budget.allowance == plan.scenario.allowance_of(node)
+      and ledger.first_attempts == @first_attempts_by(plan, node)
+      and ledger.retries == @retries_by(plan, node)
   }
 }

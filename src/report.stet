@@ -80,8 +80,8 @@ fn report_clients(plan: Plan, history: History) -> List<ClientReport> {
   for index, client in plan.scenario.clients {
     invariant clients.size == index and every at, done in clients {
       done.requests.total == 0
-        and history.budgets.get(plan.scenario.services.size + at) is some(budget)
-        and done.retries.sent == budget.retries
+        and history.ledgers.get(plan.scenario.services.size + at) is some(ledger)
+        and done.retries.sent == ledger.retries
     }
 
     retries = retries_of(history, plan.client_node(index))
@@ -110,8 +110,8 @@ fn report_services(
   for node, service in plan.scenario.services {
     invariant services.size == node and every at, done in services {
       done == ServiceReport { name: done.name, retries: done.retries }
-        and history.budgets.get(at) is some(budget)
-        and done.retries.sent == budget.retries
+        and history.ledgers.get(at) is some(ledger)
+        and done.retries.sent == ledger.retries
     }
 
     services.push(ServiceReport { name: service.name, retries: retries_of(history, node) })
@@ -144,6 +144,6 @@ fn ServiceReport.add_job(edit self, attempt: Attempt, is_useful: Bool) {
 }
 
 fn retries_of(history: History, node: Int) -> Retries {
-  budget = history.budgets[node]
-  Retries { sent: budget.retries, refused: budget.refusals, out_of_time: budget.out_of_time }
+  ledger = history.ledgers[node]
+  Retries { sent: ledger.retries, refused: ledger.refusals, out_of_time: ledger.out_of_time }
 }

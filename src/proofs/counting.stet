@@ -11,8 +11,8 @@ spec fn counts_requests(clients: [ClientReport], plan: Plan, history: History, d
       and client.requests.succeeded == count_ended(calls, plan, node, :success)
       and client.requests.failed == count_ended(calls, plan, node, :failure)
       and client.requests.timed_out == count_ended(calls, plan, node, :timeout)
-      and history.budgets.get(node) is some(budget)
-      and client.retries.sent == budget.retries
+      and history.ledgers.get(node) is some(ledger)
+      and client.retries.sent == ledger.retries
   }
 }
 
@@ -31,7 +31,7 @@ spec fn counts_work(services: [ServiceReport], plan: Plan, history: History, don
         == arrived.size - service.rejected - service.dropped
       and service.useful.work_ms + service.wasted.work_ms
         == arrived.sum(job => if job.fate is :served { job.worked_ms - job.started_ms } else { 0 })
-      and history.budgets.get(node) is some(budget)
-      and service.retries.sent == budget.retries
+      and history.ledgers.get(node) is some(ledger)
+      and service.retries.sent == ledger.retries
   }
 }
