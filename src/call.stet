@@ -77,22 +77,23 @@ spec fn Call.notes_out_of_time(
   self,
   outcome: Outcome,
   retry_ms: Int,
-  was: Ledger,
-  now: Ledger,
+  ledger_was: Ledger,
+  ledger: Ledger,
 ) -> Bool {
   is_stopped = outcome != :success and @sent < @limit and not @is_before_deadline(retry_ms)
-  now.out_of_time == was.out_of_time + Int(is_stopped)
+  ledger.out_of_time == ledger_was.out_of_time + Int(is_stopped)
     and if is_stopped {
-      now.budget.hundredths == was.budget.hundredths and now.refusals == was.refusals
+      ledger.budget.hundredths == ledger_was.budget.hundredths
+        and ledger.refusals == ledger_was.refusals
     }
 }
 
 // Whether a call and its sender's ledger changed just as `step` says.
-spec fn follows(step: Step, was: Call, now: Call, ledger_was: Ledger, ledger: Ledger) -> Bool {
-  now.sent == was.sent and ledger.first_attempts == ledger_was.first_attempts and match step {
-    :ignore => now == was and ledger == ledger_was
-    :retry(_) => now.state is :due and ledger.retries == ledger_was.retries + 1
-    :end(outcome) => now.state == :ended(outcome) and ledger.retries == ledger_was.retries
+spec fn follows(step: Step, was: Call, call: Call, ledger_was: Ledger, ledger: Ledger) -> Bool {
+  call.sent == was.sent and ledger.first_attempts == ledger_was.first_attempts and match step {
+    :ignore => call == was and ledger == ledger_was
+    :retry(_) => call.state is :due and ledger.retries == ledger_was.retries + 1
+    :end(outcome) => call.state == :ended(outcome) and ledger.retries == ledger_was.retries
   }
 }
 
@@ -140,7 +141,7 @@ pub fn Call.receive_reply(
   edit dice: Rng,
   edit ledger: Ledger,
 ) -> Step {
-  spec is_in_time = attempt == old @sent and old @state is :waiting(limit) and now < limit
+  spec is_in_time = attempt == old @sent and old @state is :waiting(expiry) and now < expiry
   spec outcome = if is_ok { Outcome.success } else { Outcome.failure }
   spec retry_ms = (old self).retry_time(now, asked_ms, policy, old dice)
 
@@ -201,21 +202,41 @@ fn Call.close_attempt(
 ) -> Step {
   proved require @state is :waiting(_)
 
-  if outcome != :success and @sent < @limit {
-    // Jitter is drawn before the budget is asked only if the deadline depends on it. Otherwise a
-    // refused retry draws none, so a deadline that's far off leaves a seed's numbers as they were.
-    is_near_deadline = @is_too_late(now + policy.backoff(@sent))
-    drawn_ms: Int? = if is_near_deadline { policy.draw_wait(@sent, edit dice) } else { none }
-
-    // The budget comes last, so that it isn't charged for a retry that's ruled out anyway.
-    if @is_too_late(now + asked_ms) or (drawn_ms is some(wait_ms) and @is_too_late(now + wait_ms)) {
-      ledger.note_out_of_time()
-    } else if ledger.pay_for_retry() {
-      @state = :due
-      return :retry(now + max(drawn_ms else policy.draw_wait(@sent, edit dice), asked_ms))
-    }
+  if outcome != :success
+      and @decide_retry(asked_ms, now, policy, edit dice, edit ledger) is some(retry_ms) {
+    @state = :due
+    return :retry(retry_ms)
   }
 
   @state = :ended(outcome)
   :end(outcome)
+}
+
+// Returns when to retry, if the attempt limit, the deadline and the budget all allow it. The budget
+// comes last, so that it isn't charged for a retry that's ruled out anyway.
+fn Call.decide_retry(
+  self,
+  asked_ms: Count,
+  now: Int,
+  policy: CallPolicy,
+  edit dice: Rng,
+  edit ledger: Ledger,
+) -> Int? {
+  if @sent >= @limit { return none }
+
+  // Saved previews rely on which draws use up a random number: only one whose full backoff would
+  // reach the deadline, and one whose retry is sent. So the wait is drawn from a copy of the dice.
+  var rolled = dice
+  retry_ms = now + max(policy.draw_wait(@sent, edit rolled), asked_ms)
+  if @is_too_late(now + policy.backoff(@sent)) { dice = rolled }
+
+  if @is_too_late(retry_ms) {
+    ledger.note_out_of_time()
+    return none
+  }
+
+  if not ledger.pay_for_retry() { return none }
+
+  dice = rolled
+  retry_ms
 }
