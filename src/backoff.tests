@@ -1,6 +1,6 @@
 // Checks that a call waits as its backoff settings say, or else is refused.
 
-import ./plan { Problem }
+import ./problems { Problem }
 import ./runs { history_of, sent_times }
 import ./samples { to, users }
 import ./scenario { CallPolicy, Fault, Scenario, Service }

@@ -148,14 +148,11 @@ pub fn run(plan: Plan, max_attempts: Positive) -> History fails TooManyAttempts 
     }
   }
 
-  services = plan.scenario.services
-  ledgers = services.map(service => Ledger(service.retry_budget))
-    + plan.scenario.clients.map(client => Ledger(client.retry_budget))
   var engine = Engine {
     plan,
     max_attempts,
-    history: History { ledgers },
-    stations: services.map(service => Station {
+    history: History { ledgers: plan.allowances.map(allowance => Ledger(allowance)) },
+    stations: plan.scenario.services.map(service => Station {
       pool: Pool<AttemptId>.new(service.workers, service.queue_limit),
     }),
     dice: List.filled_by(plan.names.size, node => random.stream(plan.scenario.seed, node)),

@@ -1,46 +1,10 @@
 // A scenario that has been checked, with numbers in place of names.
 
-import graph
-import ./numbers { max_number }
-import ./scenario { CallPolicy, Scenario }
+import ./budget { Allowance }
+import ./problems { Problem, has_backoffs, has_burst }
+import ./scenario { CallPolicy, Node, Scenario }
 
-pub type Problem =
-  | repeated_name(Text)
-  | unknown_service(Text)
-  | cycle(List<Text>)
-  | long_delays(Text)
-  | budget_without_calls(Text)
-  | percent_without_burst(Text)
-  | missing_backoff(caller: Text, service: Text, setting: Text)
-  | minimum_without_deadlines(Text)
-  | unused_retry_after(Text)
-
-pub Problem is Shown {
-  fn text(self) -> Text {
-    match self {
-      :repeated_name(name) => "the name \"{name}\" is used twice"
-      :unknown_service(name) => "there's no service named \"{name}\""
-      :cycle(names) => "these services call each other in a cycle: {names.join(", ")}"
-      :long_delays(name) => "the delays of the faults on \"{name}\" add up to over {max_number} ms"
-      :budget_without_calls(name) =>
-        "the service \"{name}\" has a retry budget but makes no calls: "
-          + "a budget limits the retries that its owner sends, so it belongs on the callers"
-      :percent_without_burst(name) =>
-        "the retry budget of \"{name}\" has a burst of 0, so it allows no retries: "
-          + "a percentage needs a burst of at least 1"
-      :missing_backoff(caller, service, setting) =>
-        "the call from \"{caller}\" to \"{service}\" has no backoff: {setting} needs backoff_ms"
-      :minimum_without_deadlines(name) =>
-        "the service \"{name}\" has a min_time_left_ms but doesn't honor deadlines: "
-          + "a minimum needs honor_deadlines"
-      :unused_retry_after(name) =>
-        "the service \"{name}\" has a retry_after_ms but never rejects or drops an attempt: "
-          + "it needs a queue_limit or honor_deadlines"
-    }
-  }
-}
-
-// An edge of the graph. Its ends are nodes: the services in order, and then the clients.
+// An edge of the graph. Its ends are positions in `Scenario.nodes`.
 pub data Link { sender: Size, target: Size, policy: CallPolicy }
 
 pub type LinkId = index of Plan.links
@@ -50,13 +14,16 @@ pub type Plan {
   pub readonly links: List<Link>,
   // These have an item for each node.
   pub readonly names: List<Text>,
+  pub readonly allowances: List<Allowance?>,
   pub readonly links_from: List<List<LinkId>>,
   // The node of each of the scenario's faults.
   pub readonly fault_targets: List<Size>,
 }
   claim is_wired(@scenario, @links, @links_from)
+  claim @allowances.size == @scenario.node_count()
+    and every node, allowance in @allowances { allowance == @scenario.allowance_of(node) }
   // Only a plan can be run, so no other scenario gets a report.
-  claim has_bursts(@scenario)
+  claim every node in 0..@scenario.node_count() { has_burst(@scenario.allowance_of(node)) }
   claim every node in 0..@scenario.node_count() { has_backoffs(@scenario.policies_of(node)) }
 
 // Whether the links say what the scenario does.
@@ -78,20 +45,6 @@ spec fn is_wired(scenario: Scenario, links: [Link], links_from: [List<LinkId>]) 
   }
 }
 
-// Whether each budget that earns retries can hold one.
-spec fn has_bursts(scenario: Scenario) -> Bool {
-  every node in 0..scenario.node_count() {
-    if scenario.allowance_of(node) is some(allowed) and allowed.percent > 0 { allowed.burst >= 1 }
-  }
-}
-
-// Whether each call that varies or lengthens its backoff has one.
-spec fn has_backoffs(policies: [CallPolicy]) -> Bool {
-  every policy in policies {
-    if policy.jitter or (policy.max_backoff_ms else 0) > 0 { policy.backoff_ms >= 1 }
-  }
-}
-
 pub fn Plan.new(take scenario: Scenario) -> Plan fails Problem {
   claim if succeeds { result.scenario == old scenario }
 
@@ -100,120 +53,28 @@ pub fn Plan.new(take scenario: Scenario) -> Plan fails Problem {
     every node, ids in result.links_from { ids.size == result.scenario.policies_of(node).size }
   }
 
-  names: List<Text> =
-    scenario.services.map(service => service.name) + scenario.clients.map(client => client.name)
-  var nodes = Map<Text, Size>()
-  for node, name in names {
-    invariant every known, at in nodes { names.get(at) == known }
+  // Each of these steps can fail, and a customer sees only the first problem. So their order
+  // decides which message that is, and has to stay as it is.
+  nodes = scenario.nodes()
+  numbers = number_nodes(nodes)
+  fault_targets = scenario.faults.map(fault => find_service(scenario, numbers, fault.service))
+  problems.refuse_percents_without_bursts(nodes)
+  problems.refuse_missing_backoffs(nodes)
 
-    if nodes.has(name) { fail :repeated_name(name) }
-    nodes[name] = node
+  var plan = Plan {
+    scenario,
+    links: [],
+    names: nodes.map(node => node.name),
+    allowances: nodes.map(node => node.allowance),
+    links_from: List.filled(nodes.size, List<LinkId>()),
+    fault_targets,
   }
 
-  policies = scenario.services.map(service => service.calls)
-    + scenario.clients.map(client => List.filled(1, client.call))
-  fault_targets = scenario.faults.map(fault => find_service(scenario, nodes, fault.service))
-  refuse_percents_without_bursts(scenario, names)
-  refuse_missing_backoffs(policies, names)
-  links_from = List.filled(names.size, List<LinkId>())
-  var plan = Plan { scenario, links: [], names, links_from, fault_targets }
-  prove every node, outgoing in policies { outgoing == plan.scenario.policies_of(node) }
-  for sender, outgoing in policies {
-    invariant plan.scenario == old scenario and is_wired(plan.scenario, plan.links, plan.links_from)
-    invariant every node, ids in plan.links_from {
-      ids.size == if node < sender { policies[node].size } else { 0 }
-    }
-
-    for at, policy in outgoing {
-      invariant plan.scenario == old scenario
-        and is_wired(plan.scenario, plan.links, plan.links_from)
-      invariant every node, ids in plan.links_from {
-        ids.size
-          == if node < sender { policies[node].size } else if node == sender { at } else { 0 }
-      }
-
-      target = find_service(plan.scenario, nodes, policy.service)
-      plan.links.push(Link { sender, target, policy })
-      plan.links_from[sender].push(LinkId.at(plan.links, plan.links.size - 1))
-    }
-  }
-
-  plan.refuse_cycles()
-  plan.refuse_long_delays()
-  plan.refuse_budgets_without_calls()
-  plan.refuse_minimums_without_deadlines()
-  plan.refuse_unused_retry_afters()
+  plan.wire(nodes, numbers)
+  problems.refuse_cycles(nodes, plan.callees())
+  problems.refuse_long_delays(nodes, plan.scenario.faults, plan.fault_targets)
+  problems.refuse_unused_settings(plan.scenario.services)
   plan
-}
-
-// Such a budget would send no retries, and a customer would take a generous one for a cure.
-fn refuse_percents_without_bursts(scenario: Scenario, names: [Text]) fails Problem {
-  claim succeeds == has_bursts(scenario)
-
-  budgets = scenario.services.map(service => service.retry_budget)
-    + scenario.clients.map(client => client.retry_budget)
-  for node, budget in budgets {
-    if budget is some(allowed) and allowed.percent > 0 and allowed.burst == 0 {
-      fail :percent_without_burst(names[node])
-    }
-  }
-}
-
-// A backoff of 0 stays 0 however it's doubled or jittered, and a customer would conclude that
-// backoff doesn't help.
-fn refuse_missing_backoffs(policies: [List<CallPolicy>], names: [Text]) fails Problem {
-  claim succeeds == every outgoing in policies { has_backoffs(outgoing) }
-
-  for node, outgoing in policies {
-    for policy in outgoing {
-      if policy.backoff_ms == 0 and (policy.jitter or (policy.max_backoff_ms else 0) > 0) {
-        setting = if policy.jitter { "jitter" } else { "max_backoff_ms" }
-        fail :missing_backoff(names[node], policy.service, setting)
-      }
-    }
-  }
-}
-
-// Every job makes all of its calls, so a request that entered a cycle would never leave it.
-fn Plan.refuse_cycles(self) fails Problem {
-  calls = graph.Graph.of_lists(@links_from.map(ids => ids.map(id => Int(@links[id].target))))
-  _ = calls.reverse_toposort() catch cycle { fail :cycle(cycle.nodes.map(node => @names[node])) }
-}
-
-// Each attempt can then move the clock by only a few times max_number, so no run can overflow it.
-fn Plan.refuse_long_delays(self) fails Problem {
-  var delays = List.filled(@scenario.services.size, 0)
-  for index, node in @fault_targets {
-    delays[node] += @scenario.faults[index].delay_ms
-    if delays[node] > max_number { fail :long_delays(@names[node]) }
-  }
-}
-
-// Such a budget would change nothing, and a customer would conclude that budgets don't help.
-fn Plan.refuse_budgets_without_calls(self) fails Problem {
-  for service in @scenario.services {
-    if service.retry_budget is not none and service.calls.is_empty() {
-      fail :budget_without_calls(service.name)
-    }
-  }
-}
-
-// Such a minimum would change nothing either.
-fn Plan.refuse_minimums_without_deadlines(self) fails Problem {
-  for service in @scenario.services {
-    if service.min_time_left_ms > 0 and not service.honor_deadlines {
-      fail :minimum_without_deadlines(service.name)
-    }
-  }
-}
-
-// Nor would a wait that only a rejection or a drop can ask for, at a service that has neither.
-fn Plan.refuse_unused_retry_afters(self) fails Problem {
-  for service in @scenario.services {
-    if service.retry_after_ms > 0 and service.queue_limit is none and not service.honor_deadlines {
-      fail :unused_retry_after(service.name)
-    }
-  }
 }
 
 // The node of the client at this position in the scenario.
@@ -222,15 +83,72 @@ pub fn Plan.client_node(self, client: Int) -> Int { @scenario.services.size + cl
 // The position in the scenario of the client at this node.
 pub fn Plan.client_at(self, node: Int) -> Size { node - @scenario.services.size }
 
-fn find_service(scenario: Scenario, nodes: Map<Text, Size>, name: Str) -> Size fails Problem {
-  proved require every known, node in nodes {
-    if scenario.services.get(node) is some(service) { service.name == known }
+// Gives each node's position by its name, and fails if two have the same one.
+fn number_nodes(nodes: [Node]) -> Map<Str, Size> fails Problem {
+  claim if succeeds {
+    every name, at in result { nodes.get(at) is some(node) and node.name == name }
   }
 
+  var numbers = Map<Str, Size>()
+  for at, node in nodes {
+    invariant every name, known in numbers {
+      nodes.get(known) is some(named) and named.name == name
+    }
+
+    if numbers.has(node.name) { fail :repeated_name(node.name) }
+    numbers[node.name] = at
+  }
+
+  numbers
+}
+
+// Whether each number that's a service's goes by that service's name.
+spec fn numbers_services(scenario: Scenario, numbers: Map<Str, Size>) -> Bool {
+  every name, node in numbers {
+    if scenario.services.get(node) is some(service) { service.name == name }
+  }
+}
+
+fn find_service(scenario: Scenario, numbers: Map<Str, Size>, name: Str) -> Size fails Problem {
+  proved require numbers_services(scenario, numbers)
   claim if succeeds {
     scenario.services.get(result) is some(service) and service.name == name
   }
 
-  if nodes.get(name) is some(node) and node < scenario.services.size { return node }
+  if numbers.get(name) is some(node) and node < scenario.services.size { return node }
   fail :unknown_service(name)
+}
+
+// Makes a link for each call, and fails if there's no such service.
+fn Plan.wire(edit self, nodes: [Node], numbers: Map<Str, Size>) fails Problem {
+  proved require @scenario.has_nodes(nodes) and numbers_services(@scenario, numbers)
+  proved require every ids in @links_from { ids.is_empty() }
+  claim @scenario == old @scenario
+  claim if succeeds {
+    every node, ids in @links_from { ids.size == @scenario.policies_of(node).size }
+  }
+
+  for sender, caller in nodes {
+    invariant is_wired(@scenario, @links, @links_from)
+    invariant every node, ids in @links_from {
+      ids.size == if node < sender { nodes[node].policies.size } else { 0 }
+    }
+
+    for at, policy in caller.policies {
+      invariant is_wired(@scenario, @links, @links_from)
+      invariant every node, ids in @links_from {
+        ids.size
+          == if node < sender { nodes[node].policies.size } else if node == sender { at } else { 0 }
+      }
+
+      target = find_service(@scenario, numbers, policy.service)
+      @links.push(Link { sender, target, policy })
+      @links_from[sender].push(LinkId.at(@links, @links.size - 1))
+    }
+  }
+}
+
+// The nodes that each node calls.
+fn Plan.callees(self) -> List<List<Int>> {
+  @links_from.map(ids => ids.map(id => Int(@links[id].target)))
 }

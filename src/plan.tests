@@ -1,4 +1,4 @@
-import ./budget { Allowance }
+import ./numbers { max_number }
 import ./runs { history_of }
 import ./scenario { Client, Fault, Name, Service }
 

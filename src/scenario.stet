@@ -82,8 +82,27 @@ pub data Fault {
   where from_ms <= until_ms, "until_ms can't be before from_ms",
     from_ms != until_ms, "until_ms can't equal from_ms, or the fault would last no time"
 
-// Claims speak of the services and the clients as nodes: the services in order, and then the
-// clients.
+// What a service and a client have in common, as senders of calls.
+pub data Node { name: Text, policies: List<CallPolicy>, allowance: Allowance? }
+
+// The services in order, and then the clients. Elsewhere, a node goes by its position in this list.
+pub fn Scenario.nodes(self) -> List<Node> {
+  claim @has_nodes(result)
+
+  services = @services.map(service => Node {
+    name: service.name,
+    policies: service.calls,
+    allowance: service.retry_budget,
+  })
+
+  services + @clients.map(client => Node {
+    name: client.name,
+    policies: [client.call],
+    allowance: client.retry_budget,
+  })
+}
+
+// Claims speak of the nodes in these terms, which go by the scenario alone.
 pub spec fn Scenario.node_count(self) -> Int { @services.size + @clients.size }
 
 pub spec fn Scenario.policies_of(self, node: Int) -> [CallPolicy] {
@@ -94,6 +113,14 @@ pub spec fn Scenario.policies_of(self, node: Int) -> [CallPolicy] {
 pub spec fn Scenario.allowance_of(self, node: Int) -> Allowance? {
   if @services.get(node) is some(service) { return service.retry_budget }
   (try @clients.get(node - @services.size)).retry_budget
+}
+
+pub spec fn Scenario.has_nodes(self, nodes: [Node]) -> Bool {
+  nodes.size == @node_count() and every at, node in nodes {
+    node.policies == @policies_of(at)
+      and node.allowance == @allowance_of(at)
+      and if @services.get(at) is some(service) { node.name == service.name }
+  }
 }
 
 // How many requests a client makes: those that fit in its time, if they're evenly spaced.
