@@ -226,8 +226,6 @@ fn Engine.schedule_send(edit self, at_ms: Int, id: CallId) {
   @events.push(Event { at_ms, action: :send(id), turn }, is_sooner)
 }
 
-fn Engine.link_of(self, id: CallId) -> read Link { @plan.links[@history.calls[id].link] }
-
 // The sender's side.
 
 fn Engine.open_requests(edit self) {
@@ -276,7 +274,7 @@ fn Engine.open_call(edit self, link: LinkId, parent: AttemptId?, opened_ms: Int)
   if @history.calls.size >= @max_attempts { fail TooManyAttempts { limit: @max_attempts } }
 
   policy = @plan.links[link].policy
-  var deadline: Int? = if parent is some(job) { @deadline_of(job) } else { none }
+  var deadline: Int? = if parent is some(job) { @job_deadline(job) } else { none }
   if policy.deadline_ms > 0 {
     own = opened_ms + policy.deadline_ms
     deadline = min(own, deadline else own)
@@ -300,7 +298,7 @@ fn Engine.send(edit self, id: CallId) {
 
   if @history.attempts.size >= @max_attempts { fail TooManyAttempts { limit: @max_attempts } }
 
-  link = @plan.links[@history.calls[id].link]
+  link = @history.link_of(@plan, id)
   expiry = @history.calls[id].call.expiry(@now, link.policy.timeout_ms)
   @history.calls[id].call.send(expiry, edit @history.ledgers[link.sender])
   @history.attempts.push(Attempt {
@@ -324,7 +322,7 @@ fn Engine.time_out(edit self, id: AttemptId) {
   claim if succeeds { @events_left() <= (old self).events_left() }
 
   attempt = @history.attempts[id]
-  link = @plan.links[@history.calls[attempt.call].link]
+  link = @history.link_of(@plan, attempt.call)
   step = @history.calls[attempt.call].call.time_out(
     attempt.number,
     @now,
@@ -349,7 +347,7 @@ fn Engine.deliver_reply(edit self, id: AttemptId) {
 
   spec new_holds = @holds_from(Int(id))
   attempt = @history.attempts[id]
-  link = @plan.links[@history.calls[attempt.call].link]
+  link = @history.link_of(@plan, attempt.call)
 
   // Only a rejection or a drop asks for a wait.
   asked_ms = if attempt.fate is :served {
@@ -389,8 +387,6 @@ fn Engine.follow(edit self, id: CallId, step: Step) {
 
 // The service's side.
 
-fn Engine.service_of(self, id: AttemptId) -> Size { @link_of(@history.attempts[id].call).target }
-
 fn Engine.apply_fault(edit self, index: Size, sign: Int) {
   fault = @plan.scenario.faults[index]
   edit station = @stations[@plan.fault_targets[index]]
@@ -425,16 +421,17 @@ fn Engine.offer_worker(edit self, first: AttemptId, service: Size) {
 }
 
 // A job has a deadline only if its service honors them.
-fn Engine.deadline_of(self, id: AttemptId) -> Int? {
+fn Engine.job_deadline(self, id: AttemptId) -> Int? {
   attempt = @history.attempts[id]
-  link = @link_of(attempt.call)
+  link = @history.link_of(@plan, attempt.call)
   if not @plan.scenario.services[link.target].honor_deadlines { return none }
   @history.calls[attempt.call].call.expiry(attempt.sent_ms, link.policy.timeout_ms)
 }
 
 fn Engine.is_stale(self, id: AttemptId) -> Bool {
-  left_ms = (@deadline_of(id) else return false) - @now
-  left_ms <= 0 or left_ms < @plan.scenario.services[@service_of(id)].min_time_left_ms
+  left_ms = (@job_deadline(id) else return false) - @now
+  service = @history.service_of(@plan, id)
+  left_ms <= 0 or left_ms < @plan.scenario.services[service].min_time_left_ms
 }
 
 // Replies to an attempt with a failure, and does no work for it.
@@ -483,12 +480,12 @@ fn Engine.end_child(edit self, id: AttemptId, is_ok: Bool) {
 fn Engine.advance_job(edit self, id: AttemptId) {
   claim if succeeds { @events_left() <= (old self).events_left() + 1 }
 
-  service = @service_of(id)
+  service = @history.service_of(@plan, id)
   made = @history.attempts[id].calls_made
   total = @plan.links_from[service].size
   if made == total or not @history.attempts[id].is_ok { return @end_job(id, service) }
 
-  if @deadline_of(id) is some(deadline) and @now >= deadline {
+  if @job_deadline(id) is some(deadline) and @now >= deadline {
     @history.attempts[id].is_ok = false
     return @end_job(id, service)
   }

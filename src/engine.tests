@@ -49,7 +49,7 @@ test "within one request, a direct call wins a tie with one that goes through an
   plan = Plan(Scenario { services: [api, proxy, db], clients, seed: each(0..8) })
   history = history_of(plan.scenario)
   rejected = history.attempts.filter(attempt => attempt.fate is :rejected)
-  expect rejected.map(attempt => plan.links[history.calls[attempt.call].link].sender) == [1]
+  expect rejected.map(attempt => history.link_of(plan, attempt.call).sender) == [1]
 }
 
 test "a late reply doesn't answer the retry that's waiting" {

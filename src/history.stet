@@ -2,7 +2,7 @@
 
 import ./call { Call }
 import ./ledger { Ledger }
-import ./plan { LinkId, Plan }
+import ./plan { Link, LinkId, Plan }
 
 pub type CallId = index of History.calls
 pub type AttemptId = index of History.attempts
@@ -47,6 +47,18 @@ pub data Attempt {
 }
 
 pub fn Attempt.work_ms(self) -> Int { @worked_ms - @started_ms }
+
+// The link along which a call was made.
+pub fn History.link_of(self, plan: Plan, id: CallId) -> read Link {
+  from plan  // So the engine can go on writing the history while it holds the link.
+
+  plan.links[@calls[id].link]
+}
+
+// The node that an attempt went to.
+pub fn History.service_of(self, plan: Plan, id: AttemptId) -> Size {
+  @link_of(plan, @attempts[id].call).target
+}
 
 // The rest is the terms in which claims speak of a run.
 

@@ -91,9 +91,8 @@ fn grow_branches(
   var known = Map<(Size, Size), Size>()
   var branch_of = SideTable<AttemptId, Size>.filled(history.attempts, 0)
   for id: AttemptId, attempt in history.attempts {
-    record = history.calls[attempt.call]
-    link = plan.links[record.link]
-    before: Size = if record.parent is some(parent) {
+    link = history.link_of(plan, attempt.call)
+    before: Size = if history.calls[attempt.call].parent is some(parent) {
       branch_of[parent]
     } else {
       plan.client_at(link.sender)

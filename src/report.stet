@@ -120,7 +120,7 @@ fn report_services(
   for id: AttemptId, attempt in history.attempts {
     invariant counts_work(services, plan, history, Int(id))
 
-    services[plan.links[history.calls[attempt.call].link].target].add(attempt, is_useful[id])
+    services[history.service_of(plan, id)].add(attempt, is_useful[id])
   }
 
   services

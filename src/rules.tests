@@ -15,12 +15,13 @@ fn any_plan(seed: Int) -> Plan {
   Plan(scenario)
 }
 
+// These three don't use the library's own working, or one slip could change both.
 fn link_of(plan: Plan, history: History, attempt: Attempt) -> Link {
   plan.links[history.calls[attempt.call].link]
 }
 
 // The deadline of an attempt's call, worked out from the scenario and the times of attempts alone.
-fn deadline_of(plan: Plan, history: History, attempt: Attempt) -> Int {
+fn call_deadline(plan: Plan, history: History, attempt: Attempt) -> Int {
   link = link_of(plan, history, attempt)
   first = history.attempts.first_where(other => other.call == attempt.call) else panic("it has one")
   own = if link.policy.deadline_ms > 0 {
@@ -36,7 +37,7 @@ fn deadline_of(plan: Plan, history: History, attempt: Attempt) -> Int {
 
 fn expiry_of(plan: Plan, history: History, attempt: Attempt) -> Int {
   timeout_ms = link_of(plan, history, attempt).policy.timeout_ms
-  min(attempt.sent_ms + timeout_ms, deadline_of(plan, history, attempt))
+  min(attempt.sent_ms + timeout_ms, call_deadline(plan, history, attempt))
 }
 
 test "every request ends once, and only a good reply before its timeout makes it a success" (
@@ -136,7 +137,9 @@ test "a service keeps to its workers and its queue, and counts each job's work o
 test "no attempt is sent at or after its call's deadline" (seed: Int) {
   plan = any_plan(seed)
   history = history_of(plan.scenario)
-  for attempt in history.attempts { expect attempt.sent_ms < deadline_of(plan, history, attempt) }
+  for attempt in history.attempts {
+    expect attempt.sent_ms < call_deadline(plan, history, attempt)
+  }
 }
 
 test "a service that honors deadlines starts just the jobs that have time, and waits no longer" (

@@ -51,7 +51,7 @@ pub fn intervals_of(
 
   // At first, `queued` is the change over the interval.
   for id: AttemptId, attempt in history.attempts {
-    service = plan.links[history.calls[attempt.call].link].target
+    service = history.service_of(plan, id)
     if edit intervals.get(attempt.sent_ms / width) is some(interval) {
       interval.services[service].attempts += 1
       interval.services[service].useful += Int(is_useful[id])
