@@ -28,8 +28,8 @@ spec fn Engine.keeps_track_since(self, was: Engine) -> Bool {
 
 // The events that an action can lead to, counting itself, before they run into one of the limits
 // that `events_left` counts. The end of a job's work can lead to its reply.
-spec fn Action.weight(self) -> Int {
-  if self is :end_work(_) { 2 } else { 1 }
+spec fn weight_of(action: Action) -> Int {
+  if action is :end_work(_) { 2 } else { 1 }
 }
 
 // The most events that can still happen. A call that's opened adds its `send`, and an attempt adds
@@ -37,7 +37,7 @@ spec fn Action.weight(self) -> Int {
 spec fn Engine.events_left(self) -> Int {
   claim result >= 0
 
-  @events.items().sum(event => event.action.weight())
+  @events.items().sum(event => weight_of(event.action))
     + 2 * @stations.sum(station => station.pool.queue.size)
     + @history.calls.count(record => record.call.state is :waiting(_))
     + max(@max_attempts - @history.calls.size, 0)
