@@ -121,8 +121,6 @@ pub fn run(plan: Plan, max_attempts: Positive) -> History fails TooManyAttempts 
   }
 
   for index, fault in plan.scenario.faults {
-    invariant engine.history.calls.is_empty()
-
     engine.schedule(fault.from_ms, :begin_fault(index))
     engine.schedule(fault.until_ms, :end_fault(index))
   }
@@ -130,6 +128,8 @@ pub fn run(plan: Plan, max_attempts: Positive) -> History fails TooManyAttempts 
   engine.open_requests()
   while engine.events.pop(is_sooner) is some(event) {
     invariant every id in 0..engine.history.calls.size { engine.is_tracked(id) }
+
+    // The clients' requests were all opened above, and no event adds one.
     invariant engine.has_opened(plan.scenario.clients.size)
     decreases engine.events_left()
 

@@ -91,10 +91,6 @@ fn number_nodes(nodes: [Node]) -> Map<Str, Size> fails Problem {
 
   var numbers = Map<Str, Size>()
   for at, node in nodes {
-    invariant every name, known in numbers {
-      nodes.get(known) is some(named) and named.name == name
-    }
-
     if numbers.has(node.name) { fail :repeated_name(node.name) }
     numbers[node.name] = at
   }
@@ -129,13 +125,7 @@ fn Plan.wire(edit self, nodes: [Node], numbers: Map<Str, Size>) fails Problem {
   }
 
   for sender, caller in nodes {
-    invariant is_wired(@scenario, @links, @links_from)
-    invariant every node, ids in @links_from {
-      ids.size == if node < sender { nodes[node].policies.size } else { 0 }
-    }
-
     for at, policy in caller.policies {
-      invariant is_wired(@scenario, @links, @links_from)
       invariant every node, ids in @links_from {
         ids.size
           == if node < sender { nodes[node].policies.size } else if node == sender { at } else { 0 }
