@@ -55,7 +55,7 @@ pub spec fn Call.is_before_deadline(self, at_ms: Int) -> Bool {
 // wait.
 spec fn Call.retry_time(self, now: Int, asked_ms: Int, policy: CallPolicy, dice: Rng) -> Int {
   var rolled = dice
-  wait_ms = policy.draw_wait(@sent, edit rolled)
+  wait_ms = policy.draw_wait(policy.backoff(@sent), edit rolled)
   now + max(wait_ms, asked_ms)
 }
 
@@ -227,8 +227,9 @@ fn Call.decide_retry(
   // Saved previews rely on which draws use up a random number: only one whose full backoff would
   // reach the deadline, and one whose retry is sent. So the wait is drawn from a copy of the dice.
   var rolled = dice
-  retry_ms = now + max(policy.draw_wait(@sent, edit rolled), asked_ms)
-  if @is_too_late(now + policy.backoff(@sent)) { dice = rolled }
+  backoff = policy.backoff(@sent)
+  retry_ms = now + max(policy.draw_wait(backoff, edit rolled), asked_ms)
+  if @is_too_late(now + backoff) { dice = rolled }
 
   if @is_too_late(retry_ms) {
     ledger.note_out_of_time()

@@ -145,9 +145,8 @@ pub fn CallPolicy.backoff(self, failures: Int) -> Int {
 }
 
 // A retry's own wait, which is drawn from its backoff if the policy has jitter.
-pub fn CallPolicy.draw_wait(self, failures: Int, edit dice: Rng) -> Int {
-  claim 0 <= result <= @backoff(failures) and (@jitter or result == @backoff(failures))
+pub fn CallPolicy.draw_wait(self, backoff: Count, edit dice: Rng) -> Int {
+  claim 0 <= result <= backoff and (@jitter or result == backoff)
 
-  backoff = @backoff(failures)
   if @jitter { dice.between(0, backoff) } else { backoff }
 }
