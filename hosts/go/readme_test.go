@@ -95,17 +95,15 @@ func stormAtTheTippingPoint(t *testing.T) Scenario {
 }
 
 func TestTheSecondExampleFindsTheOutagesThatOneRunMisses(t *testing.T) {
-	const program = `package main
-		import ("fmt"; "log"; "retrystorm")
-		func main() {
-			scenario, _ := retrystorm.ParseScenario([]byte(%q))
-			%s
-		}`
+	path := filepath.Join(t.TempDir(), "scenario.json")
 	data, err := json.Marshal(stormAtTheTippingPoint(t))
+	if err == nil {
+		err = os.WriteFile(path, data, 0o600)
+	}
 	if err != nil {
 		t.Fatal(err)
 	}
-	printed := run(t, backend(t, fmt.Sprintf(program, data, readmeExample(t, 1)), "."), "go", "run", ".")
+	printed := run(t, backend(t, readmeExample(t, 1), "."), "go", "run", ".", path)
 
 	var safeSeeds, outages []int
 	for _, line := range strings.Split(strings.TrimSpace(printed), "\n") {
